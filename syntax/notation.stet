@@ -1,0 +1,60 @@
+// Recognizes the lines that have a meaning in a chunk's block: headers and references.
+
+pub const blanks = ascii_set(" \t")
+
+pub table Operator | symbol: Str {
+  define           | "="
+  add              | "+="
+  replace          | ":="
+}
+
+// The first line of a chunk's block, such as <<read input>>+=
+pub data Header { name: Text, operator: Operator }
+
+// A line below a header.
+pub type Content = code(Text) | reference(indent: Text, name: Text)
+
+pub fn parse_header(line: Str) -> Header? {
+  trimmed = line.trim()
+  for operator in Operator.all {
+    bracketed = trimmed.strip_suffix(operator.symbol) else continue
+    if parse_name(bracketed.trim_end()) is some(name) { return Header { name, operator } }
+  }
+
+  none
+}
+
+// Whether the line was probably meant as a header, even if it has no name or has code after it.
+pub fn resembles_header(line: Str) -> Bool {
+  line.trim_start().starts_with("<<")
+    and Operator.all.any(operator => line.contains(">>{operator.symbol}"))
+}
+
+pub fn parse_content(line: Str) -> Content {
+  indent = indent_of(line)
+  rest = line[indent.size..]
+  if parse_name(rest.trim_end()) is some(name) { return :reference(indent, name) }
+  if is_escaped(rest) { :code("{indent}{rest[1..]}") } else { :code(line) }
+}
+
+pub fn indent_of(line: Str) -> Str { line[..line.skip(0, blanks)] }
+
+// An @ only escapes what would otherwise be notation, so code such as Perl's @<<<< is left alone.
+fn is_escaped(text: Str) -> Bool {
+  bare = text.trim_start_chars("@")
+  text.starts_with("@")
+    and bare.starts_with("<<")
+    and (parse_name(bare.trim_end()) is not none or parse_header(bare) is not none)
+}
+
+// Reads <<name>>. Spacing doesn't count, so that names which look alike are the same name.
+fn parse_name(text: Str) -> Text? {
+  inside = try (try text.strip_prefix("<<")).strip_suffix(">>")
+
+  // These are code, such as CUDA's <<<grid, block>>>.
+  if inside.starts_with("<") or inside.contains("<<") or inside.contains(">>") { return none }
+
+  if inside.is_blank() { none } else { single_spaced(inside) }
+}
+
+pub fn single_spaced(text: Str) -> Text { text.words().list().join(" ") }
