@@ -1,0 +1,62 @@
+// Recognizes the fences around a Markdown code block.
+import ./notation { indent_of }
+
+// As in CommonMark. A fence that's indented further than this is part of the block's code.
+const max_closing_indent = 3
+
+pub type Fence {
+  margin: Text,  // This indents the block in its document, so it isn't part of the code.
+  marks: Text,
+  pub readonly language: Text,
+}
+
+pub fn parse_fence(line: Str) -> Fence? {
+  margin = margin_of(line)
+  rest = line[margin.size..]
+  info = if rest.starts_with("~") { rest.trim_start_chars("~") } else { rest.trim_start_chars("`") }
+  marks = rest[..rest.size - info.size]
+  is_inline_code = marks.starts_with("`") and info.has('`')
+  if marks.size < 3 or is_inline_code { return none }
+
+  Fence { margin, marks, language: (info.words().first() else "").lower_ascii() }
+}
+
+pub fn Fence.is_closed_by(self, line: Str) -> Bool {
+  marks = line.trim()
+  marks.starts_with(@marks)
+    and marks.bytes.all(mark => mark == marks[0])
+    and width_of(indent_of(line)) <= width_of(@margin) + max_closing_indent
+}
+
+pub fn Fence.without_margin(self, line: Str) -> Str {
+  from line
+
+  line[line.common_prefix(@margin).size..]
+}
+
+// A fence can follow the marker of a list item, which counts as so many spaces.
+fn margin_of(line: Str) -> Text {
+  var margin: Text = indent_of(line)
+  for word in line.words() {
+    if not is_list_marker(word) { break }
+    margin.add(" ".repeat(word.size))
+    margin.add(indent_of(line[margin.size..]))
+  }
+
+  margin
+}
+
+fn is_list_marker(word: Str) -> Bool {
+  number = word.strip_suffix(".") else word.strip_suffix(")")
+  if number is some(digits) { digits.to_u64() is not none } else { word is "-" | "*" | "+" }
+}
+
+// Markdown has a tab stop every four columns.
+fn width_of(indent: Str) -> Int {
+  var width = 0
+  for blank in indent.bytes {
+    width += if blank == '\t' { 4 - width % 4 } else { 1 }
+  }
+
+  width
+}
