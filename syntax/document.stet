@@ -1,0 +1,27 @@
+// The documents that callers pass in, and what can be wrong with one.
+
+// The name is only a label, for source maps and messages. The text is Markdown.
+pub data Document { name: Text, text: Text }
+
+// A line of a document. The first is line 1.
+pub data Place { document: Text, line: Int }
+
+Place is Shown {
+  fn text(self) -> Text { "{@document}:{@line}" }
+}
+
+pub data InvalidDocument { place: Place, reason: Reason }
+
+pub type Reason = unclosed_block | malformed_header | misplaced_header
+
+InvalidDocument is Shown {
+  fn text(self) -> Text { "{@place}: {explain(@reason)}" }
+}
+
+fn explain(reason: Reason) -> Text {
+  match reason {
+    :unclosed_block => "this code block is never closed"
+    :malformed_header => "a chunk's header needs a name, and a line to itself"
+    :misplaced_header => "a chunk's header has to be the first line of a fenced code block"
+  }
+}

@@ -1,0 +1,75 @@
+// Reads what one document says, in order, without looking at what its names refer to.
+import ./document { Document, InvalidDocument, Place, Reason }
+import ./fence { Fence, parse_fence }
+import ./notation { Content, Operator, parse_content, parse_header, resembles_header }
+
+// A block that defines a chunk, adds to one or replaces one. Its place is its header's.
+pub data Piece { name: Text, operator: Operator, place: Place, lines: List<Line> }
+
+pub data Line { place: Place, content: Content }
+
+type Reader { name: Str, lines: List<Str> }
+
+const quote_marks = ascii_set("> \t")
+
+pub fn read_pieces(document: Document) -> List<Piece> fails InvalidDocument {
+  reader = Reader { name: document.name, lines: document.text.lines() }
+  var pieces = List<Piece>(), at = 0
+  while at < reader.lines.size {
+    if parse_fence(reader.lines[at]) is some(fence) {
+      end = reader.find_closing(fence, at)
+      if reader.read_block(fence, at + 1, end) is some(piece) { pieces.push(piece) }
+      at = end + 1
+    } else {
+      reader.refuse_header(at, reader.lines[at].trim_start_chars(quote_marks))
+      at += 1
+    }
+  }
+
+  pieces
+}
+
+// Markdown would end the block with the document, but that would put prose into the code.
+fn Reader.find_closing(self, fence: Fence, opening: Int) -> Int {
+  for at in opening + 1..@lines.size {
+    if fence.is_closed_by(@lines[at]) { return at }
+  }
+
+  fail @invalid(opening, :unclosed_block)
+}
+
+// Reads the lines between two fences. A block with no header is only an illustration.
+fn Reader.read_block(self, fence: Fence, start: Int, end: Int) -> Piece? {
+  first = start + try @lines[start..end].find_where(line => not line.is_blank())
+  header = parse_header(@lines[first]) else {
+    @check_illustration(fence, first, end)
+    return none
+  }
+
+  var lines = List<Line>()
+  for at in first + 1..end {
+    @refuse_header(at, @lines[at])
+    lines.push(Line { place: @place(at), content: parse_content(fence.without_margin(@lines[at])) })
+  }
+
+  Piece { name: header.name, operator: header.operator, place: @place(first), lines }
+}
+
+fn Reader.check_illustration(self, fence: Fence, first: Int, end: Int) {
+  // This lets a document show the notation itself.
+  if fence.language is "markdown" | "md" { return }
+
+  if resembles_header(@lines[first]) { fail @invalid(first, :malformed_header) }
+  for at in first..end { @refuse_header(at, @lines[at]) }
+}
+
+// A stray header usually means that a fence is missing. Ignoring it would lose the chunk's code.
+fn Reader.refuse_header(self, at: Int, text: Str) {
+  if parse_header(text) is not none { fail @invalid(at, :misplaced_header) }
+}
+
+fn Reader.place(self, at: Int) -> Place { Place { document: @name, line: at + 1 } }
+
+fn Reader.invalid(self, at: Int, reason: Reason) -> InvalidDocument {
+  InvalidDocument { place: @place(at), reason }
+}

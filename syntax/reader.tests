@@ -1,0 +1,65 @@
+fn read_text(text: Str) -> List<Piece> { read_pieces(Document { name: "a.md", text }) }
+
+fn at(line: Int) -> Place { Place { document: "a.md", line } }
+
+fn contents(text: Str) -> List<Content> {
+  read_text(text).flat_map(piece => piece.lines.map(line => line.content))
+}
+
+fn refusal(text: Str) -> (Int, Reason)? {
+  _ = read_text(text) catch e { return (e.place.line, e.reason) }
+  none
+}
+
+test "a block with a header is a piece, and each of its lines has a place" {
+  lines: List<Line> = [
+    Line { place: at(5), content: :code("go") },
+    Line { place: at(6), content: :reference("  ", "b") },
+  ]
+
+  pieces = read_text("Prose about <<a>>.\n```c\n\n<<a>>+=\ngo\n  <<b>>\n```\nMore prose.")
+  expect pieces == [Piece { name: "a", operator: :add, place: at(4), lines }]
+}
+
+test "a chunk may be empty, and keeps its blank lines" {
+  expect read_text("```\n<<a>>=\n```").map(piece => piece.lines.size) == [0]
+  expect contents("```\n<<a>>=\n\nx \n\n```") == [:code(""), :code("x "), :code("")]
+}
+
+test "a block with no header is ignored" {
+  expect read_text(each("", "```\n```", "```sh\nmake\n<<a>>\n```")).is_empty()
+}
+
+test "a block of Markdown can show the notation" {
+  expect read_text("````markdown\n```c\n<<a>>=\nx\n```\n````").is_empty()
+}
+
+test "a chunk can hold a shorter fence" {
+  expect contents("````md\n<<a>>=\n```\nx\n```\n````") == [:code("```"), :code("x"), :code("```")]
+}
+
+test "a block in a list loses the list's indentation" {
+  expect contents("1. ```\n   <<a>>=\n   x\n     y\n   ```") == [:code("x"), :code("  y")]
+}
+
+test "CR LF and a byte order mark are accepted" {
+  expect contents("\u{feff}```\r\n<<a>>=\r\nx\r\n```\r\n") == [:code("x")]
+}
+
+test "a block has to be closed" {
+  expect refusal("Prose\n```\n<<a>>=\nx") == (2, :unclosed_block)
+}
+
+test "a header outside a block is refused" {
+  expect refusal("Prose\n<<a>>=\nx\n@") == (2, :misplaced_header)
+  expect refusal("> ```\n> <<a>>=\n> ```") == (2, :misplaced_header)
+}
+
+test "a forgotten fence doesn't swallow the next chunk" {
+  first = each("<<a>>=", "make")
+  expect refusal("```\n{first}\nProse\n```c\n<<b>>=\nx\n```") == (5, :misplaced_header)
+}
+
+test "a block whose header is mistyped isn't taken for an illustration" {
+  expect refusal("```\n<<a>>= x\n```") == (2, :malformed_header)
+}
