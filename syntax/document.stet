@@ -12,7 +12,14 @@ Place is Shown {
 
 pub data InvalidDocument { place: Place, reason: Reason }
 
-pub type Reason = unclosed_block | malformed_header | misplaced_header
+pub type Reason =
+  | unclosed_block
+  | malformed_header
+  | misplaced_header
+  | duplicate_document
+  | already_defined(name: Text, first: Place)
+  | nothing_to_add_to(name: Text)
+  | nothing_to_replace(name: Text)
 
 InvalidDocument is Shown {
   fn text(self) -> Text { "{@place}: {explain(@reason)}" }
@@ -23,5 +30,9 @@ fn explain(reason: Reason) -> Text {
     :unclosed_block => "this code block is never closed"
     :malformed_header => "a chunk's header needs a name, and a line to itself"
     :misplaced_header => "a chunk's header has to be the first line of a fenced code block"
+    :duplicate_document => "an earlier document has the same name"
+    :already_defined(name, first) => "<<{name}>> is already defined at {first}, so use += or :="
+    :nothing_to_add_to(name) => "<<{name}>> is added to, but isn't defined"
+    :nothing_to_replace(name) => "<<{name}>> is replaced before it's defined"
   }
 }

@@ -1,0 +1,48 @@
+import ../syntax/document { Reason }
+
+// Each header gets a block of three lines, so they're on lines 2, 5, 8 and so on.
+fn document_of(name: Str, headers: [Str]) -> Document {
+  Document { name, text: headers.map(header => "```\n{header}\n```\n").join("") }
+}
+
+fn gathered(headers: [Str]) -> Map<Text, List<Int>> {
+  gather(read_history([document_of("a.md", headers)]).pieces)
+}
+
+fn refusal(headers: [Str]) -> (Int, Reason)? {
+  _ = gathered(headers) catch e { return (e.place.line, e.reason) }
+  none
+}
+
+test "additions follow their definition, in order" {
+  chunks = gathered(["<<a>>=", "<<b>>=", "<<a>>+=", "<<b>>+=", "<<a>>+="])
+  expect chunks["a"] == [0, 2, 4] and chunks["b"] == [1, 3]
+}
+
+test "an addition may be written before its definition" {
+  expect gathered(["<<a>>+=", "<<a>>+=", "<<a>>=", "<<a>>+="])["a"] == [2, 0, 1, 3]
+}
+
+test "a replacement discards all that came before it" {
+  expect gathered(["<<a>>+=", "<<a>>=", "<<a>>+=", "<<a>>:=", "<<a>>+="])["a"] == [3, 4]
+}
+
+test "documents count in the order that they're given" {
+  history = read_history([document_of("z.md", ["<<a>>="]), document_of("b.md", ["<<a>>+="])])
+  expect history.pieces.map(piece => "{piece.place}") == ["z.md:2", "b.md:2"]
+}
+
+test "a chunk is defined only once" {
+  first = Place { document: "a.md", line: 2 }
+  expect refusal(["<<a>>=", "<<a>>:=", "<<a>>="]) == (8, :already_defined("a", first))
+}
+
+test "an addition or a replacement needs a definition" {
+  expect refusal(["<<a>>=", "<<b>>+=", "<<b>>+="]) == (5, :nothing_to_add_to("b"))
+  expect refusal(["<<a>>:=", "<<a>>="]) == (2, :nothing_to_replace("a"))
+}
+
+test "two documents can't share a name" {
+  twice = [document_of("a.md", []), document_of("a.md", [])]
+  expect read_history(twice) fails InvalidDocument { reason: :duplicate_document, .. }
+}
