@@ -1,10 +1,7 @@
 import ../syntax/document { Reason }
+import ./samples { document_of }
 
-// Each header gets a block of three lines, so they're on lines 2, 5, 8 and so on.
-fn document_of(name: Str, headers: [Str]) -> Document {
-  Document { name, text: headers.map(header => "```\n{header}\n```\n").join("") }
-}
-
+// A header gets a block of three lines, so they're on lines 2, 5, 8 and so on.
 fn gathered(headers: [Str]) -> Map<Text, List<Int>> {
   gather(read_history([document_of("a.md", headers)]).pieces)
 }
