@@ -16,6 +16,7 @@ pub type Reason =
   | unclosed_block
   | malformed_header
   | misplaced_header
+  | unsafe_path(path: Text)
   | duplicate_document
   | already_defined(name: Text, first: Place)
   | nothing_to_add_to(name: Text)
@@ -30,6 +31,7 @@ fn explain(reason: Reason) -> Text {
     :unclosed_block => "this code block is never closed"
     :malformed_header => "a chunk's header needs a name, and a line to itself"
     :misplaced_header => "a chunk's header has to be the first line of a fenced code block"
+    :unsafe_path(path) => "\"{path}\" isn't a plain relative path, such as src/main.c"
     :duplicate_document => "an earlier document has the same name"
     :already_defined(name, first) => "<<{name}>> is already defined at {first}, so use += or :="
     :nothing_to_add_to(name) => "<<{name}>> is added to, but isn't defined"

@@ -1,4 +1,5 @@
 // Recognizes the lines that have a meaning in a chunk's block: headers and references.
+import ./roots { path_in }
 
 pub const blanks = ascii_set(" \t")
 
@@ -54,7 +55,9 @@ fn parse_name(text: Str) -> Text? {
   // These are code, such as CUDA's <<<grid, block>>>.
   if inside.starts_with("<") or inside.contains("<<") or inside.contains(">>") { return none }
 
-  if inside.is_blank() { none } else { single_spaced(inside) }
+  name = single_spaced(inside)
+  if name.is_empty() { return none }
+  if path_in(name) is some(path) { "file: {path}" } else { name }
 }
 
 pub fn single_spaced(text: Str) -> Text { text.words().list().join(" ") }

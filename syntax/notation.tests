@@ -8,6 +8,10 @@ test "spacing doesn't count in a header" {
   expect parse_header(" << read \t input >> += ") == Header { name: "read input", operator: :add }
 }
 
+test "a root's name has one spelling" {
+  expect parse_header(each("<<file:a.c>>=", "<< file:  a.c >>="))?.name == "file: a.c"
+}
+
 test "a header with no name, or with code after it, only resembles one" {
   line = each("<<>>=", "<< >>+=", "<<a>>= 1", "<<a>>:= // new")
   expect parse_header(line) is none and resembles_header(line)

@@ -2,6 +2,7 @@
 import ./document { Document, InvalidDocument, Place, Reason }
 import ./fence { Fence, parse_fence }
 import ./notation { Content, Operator, parse_content, parse_header, resembles_header }
+import ./roots { is_safe_path, path_in }
 
 // A block that defines a chunk, adds to one or replaces one. Its place is its header's.
 pub data Piece { name: Text, operator: Operator, place: Place, lines: List<Line> }
@@ -44,6 +45,10 @@ fn Reader.read_block(self, fence: Fence, start: Int, end: Int) -> Piece? {
   header = parse_header(@lines[first]) else {
     @check_illustration(fence, first, end)
     return none
+  }
+
+  if path_in(header.name) is some(path) and not is_safe_path(path) {
+    fail @invalid(first, :unsafe_path(path))
   }
 
   var lines = List<Line>()

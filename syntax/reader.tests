@@ -63,3 +63,8 @@ test "a forgotten fence doesn't swallow the next chunk" {
 test "a block whose header is mistyped isn't taken for an illustration" {
   expect refusal("```\n<<a>>= x\n```") == (2, :malformed_header)
 }
+
+test "a root can't name a file outside the output folder" {
+  expect refusal("```\n<<file: ../a>>=\n```") == (2, :unsafe_path("../a"))
+  expect refusal("```\n<<file:>>=\n```") == (2, :unsafe_path(""))
+}

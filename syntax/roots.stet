@@ -1,0 +1,23 @@
+// A root is a chunk whose name gives the file that it expands to, as in <<file: src/main.c>>.
+
+// A path that stays inside the folder that it's joined to.
+pub type FilePath = Text where is_safe_path(it)
+
+const dots_and_spaces = ascii_set(". ")
+
+// Returns the path in a root's name, which may not be safe, or none for any other chunk.
+pub fn path_in(name: Str) -> Str? {
+  path = try name.strip_prefix("file:")
+
+  // A name such as file::open is an ordinary one.
+  if path.starts_with(":") { none } else { path.trim_start() }
+}
+
+// Windows takes a backslash for a separator and a colon for a drive, and ignores the dots and
+// spaces that end a name. Refusing ./a and a//b also stops two roots from spelling one path.
+pub fn is_safe_path(path: Str) -> Bool {
+  not path.has('\\')
+    and not path.has(':')
+    and not path.has_controls()
+    and path.split('/').all(part => part.bytes.any(byte => not dots_and_spaces.has(byte)))
+}
