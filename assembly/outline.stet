@@ -2,6 +2,7 @@
 import graph { Graph }
 import ../syntax/document { Place }
 import ../syntax/reader { Line, Piece }
+import ../syntax/roots { path_in }
 import ./history { gather }
 
 // Its place is the header of its definition, or of its latest replacement.
@@ -9,6 +10,9 @@ pub data Chunk { place: Place, lines: List<Line> }
 
 // A line of the chunk `parent` that refers to the chunk `name`.
 pub data Reference { parent: Text, name: Text, place: Place }
+
+// A chunk that ends up in no file.
+pub data Unused { name: Text, place: Place }
 
 // Each reference is to the parent of the next, and the last is to the parent of the first.
 pub data Circle { references: List<Reference> }
@@ -29,6 +33,7 @@ fn list_references(references: [Reference]) -> Text {
 pub type Outline {
   pub readonly chunks: Map<Text, Chunk>,
   pub readonly innermost_first: List<u32>,  // Each chunk comes after all that it includes.
+  is_used: List<Bool>,
 }
 
 pub fn Outline.new(pieces: [Piece]) -> Outline fails Circle {
@@ -45,7 +50,33 @@ pub fn Outline.new(pieces: [Piece]) -> Outline fails Circle {
   })
 
   innermost_first = includes.reverse_toposort() catch cycle { fail circle_of(chunks, cycle.nodes) }
-  Outline { chunks, innermost_first }
+  is_used = includes.descendants(chunks.map((name, _) => path_in(name) is not none))
+  Outline { chunks, innermost_first, is_used }
+}
+
+pub fn Outline.unused(self) -> List<Unused> {
+  var unused = List<Unused>()
+  for number, is_used in @is_used {
+    if is_used { continue }
+    unused.push(Unused { name: @chunks.key_at(number), place: @chunks.value_at(number).place })
+  }
+
+  unused
+}
+
+// Returns every reference to a chunk that isn't defined, even from a chunk that's unused.
+pub fn Outline.undefined(self) -> List<Reference> {
+  var references = List<Reference>()
+  for number in 0..@chunks.size { references.append(references_in(@chunks, number)) }
+  references.retain(reference => not @chunks.has(reference.name))
+  references
+}
+
+// Returns the undefined references that would leave a gap in a file.
+pub fn Outline.gaps(self) -> List<Reference> {
+  @undefined().filter(reference => {
+    @is_used[@chunks.position(reference.parent) else panic("a reference is in a chunk")]
+  })
 }
 
 fn references_in(chunks: Map<Text, Chunk>, number: Int) -> List<Reference> {

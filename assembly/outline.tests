@@ -34,3 +34,21 @@ test "an addition can close a circle, and a replacement can open it" {
   expect members(try circle_in(closed)) == ["a", "b"]
   expect circle_in(closed + ["<<a>>:="]) is none
 }
+
+test "a chunk is unused if no root leads to it" {
+  outline = outline_of(["<<b>>=", "<<file: f>>=\n<<b>>", "<<c>>=\n<<d>>\n<<b>>", "<<d>>="])
+  expect outline.unused().map(chunk => (chunk.name, chunk.place.line)) == [("c", 9), ("d", 14)]
+}
+
+test "each reference to an undefined chunk is listed, but only a used one is a gap" {
+  outline = outline_of(["<<file: f>>=\n<<x>>\n<<x>>", "<<spare>>=\n<<y>>"])
+  expect outline.undefined().map(each => (each.name, each.place.line))
+    == [("x", 3), ("x", 4), ("y", 8)]
+  expect outline.gaps().map(each => each.place.line) == [3, 4]
+}
+
+test "a reference that was replaced no longer counts" {
+  outline = outline_of(["<<file: f>>=\n<<a>>\n<<x>>", "<<a>>=", "<<file: f>>:="])
+  expect outline.undefined().is_empty()
+  expect outline.unused().map(chunk => chunk.name) == ["a"]
+}
