@@ -25,7 +25,7 @@ Circle is Shown {
   fn text(self) -> Text { "chunks include each other: {list_references(@references)}" }
 }
 
-fn list_references(references: [Reference]) -> Text {
+pub fn list_references(references: [Reference]) -> Text {
   references.map(reference => "{reference}").join(", ")
 }
 
