@@ -6,7 +6,7 @@ SPEC.md leaves these open. Each says what the package does for now.
 - **Should an empty line be indented too?** The spec says "every line", so it is, though that leaves trailing spaces that a linter may dislike.
 - **May a reference share its line with other code?** No. `f(<<arguments>>)` is copied as it stands, because `(a<<8)|(b>>8)` looks just the same. A chunk that's only mentioned in that way is listed as unused.
 - **Which chunks are roots?** Those named `file: PATH`. If every chunk that nothing refers to were a root, none could be unused.
-- **Where does an addition go that's written before its chunk's definition?** After the definition, like any other addition.
+- **Where does an addition go that's written before its chunk's definition?** After the definition, like any other addition. The definition has to come before that step ends.
 
 ## Rules that must always hold
 1. Every line of an inserted chunk gets the indentation of its reference, and is otherwise as I wrote it.

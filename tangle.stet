@@ -40,6 +40,12 @@ Undefined is Shown {
   fn text(self) -> Text { "some chunks aren't defined: {list_references(@references)}" }
 }
 
+pub data UnknownStep { name: Text }
+
+UnknownStep is Shown {
+  fn text(self) -> Text { "there's no step named \"{@name}\"" }
+}
+
 // Reads the documents as one book, in the order given.
 pub fn parse(documents: [Document]) -> Book fails InvalidDocument {
   Book { history: read_history(documents) }
@@ -47,6 +53,15 @@ pub fn parse(documents: [Document]) -> Book fails InvalidDocument {
 
 // Returns the version that has everything in the book.
 pub fn Book.latest(self) -> Version fails Circle { Version { outline: Outline(@history.pieces) } }
+
+// Returns the names of the book's steps, in order.
+pub fn Book.steps(self) -> List<Text> { @history.steps.keys() }
+
+// Returns the version that a reader has at the end of a step.
+pub fn Book.at_step(self, name: Str) -> Version fails UnknownStep | Circle {
+  pieces = @history.pieces_through(name) else fail UnknownStep { name }
+  Version { outline: Outline(pieces) }
+}
 
 // Returns every reference to a chunk that this version doesn't define.
 pub fn Version.undefined(self) -> List<Reference> { @outline.undefined() }

@@ -37,3 +37,37 @@ test "an unused chunk doesn't stop a build, even if it has a gap" {
 test "a circle is refused, even if no file uses it" {
   expect latest_of(["<<file: f>>=\nx", "<<a>>=\n<<b>>", "<<b>>=\n<<a>>"]) fails Circle { .. }
 }
+
+fn texts_of(version: Version) -> List<Text> { version.files().map(file => file.text) }
+
+test "a step has all that came before its end, and nothing later" {
+  book = parse([
+    document_of("one.md", ["<<file: f>>=\n<<a>>", "<!-- step: 1 -->", "<<a>>=\nfirst"]),
+    document_of("two.md", [
+      "<<a>>+=\nmore", "<!-- step: 2 -->", "<!-- step: 3 -->", "<<a>>:=\nnew",
+    ]),
+    document_of("three.md", ["<!-- step: 4 -->", "<<file: g>>=\n<<a>>"]),
+  ])
+
+  expect book.steps() == ["1", "2", "3", "4"]
+  expect texts_of(book.at_step(each("1", "2"))) == ["first\nmore\n"]
+  expect texts_of(book.at_step("3")) == ["new\n"]
+  expect texts_of(book.at_step("4")) == ["new\n", "new\n"]
+  expect book.latest().files() == book.at_step("4").files()
+  expect book.at_step("5") fails UnknownStep { name: "5" }
+}
+
+test "a chunk from a later step is undefined in an earlier one" {
+  blocks: List<Str> = ["<!-- step: 1 -->", "<<file: f>>=\n<<a>>", "<!-- step: 2 -->", "<<a>>=\nx"]
+  book = parse([document_of("a.md", blocks)])
+  expect book.at_step("1").files() fails Undefined { .. }
+  expect book.at_step("1").files(:leave_out)[0].text == ""
+  expect texts_of(book.at_step("2")) == ["x\n"]
+}
+
+test "a circle in a later step doesn't spoil an earlier one" {
+  blocks: List<Str> = ["<!-- step: 1 -->", "<<a>>=", "<!-- step: 2 -->", "<<a>>+=\n<<a>>"]
+  book = parse([document_of("a.md", blocks)])
+  expect book.at_step("1").files().is_empty()
+  expect book.at_step("2") fails Circle { .. }
+}

@@ -1,28 +1,55 @@
 // All that the documents say about chunks, in the order that they say it.
 import ../syntax/document { Document, InvalidDocument, Place }
-import ../syntax/reader { Piece, read_pieces }
+import ../syntax/reader { Piece, read_entries }
 
-pub type History { pub readonly pieces: List<Piece> }
+pub type History { pub readonly pieces: List<Piece>, pub readonly steps: Map<Text, Step> }
+
+// A step lasts until the next one begins, even in another document.
+pub data Step { place: Place, first_piece: Size }
 
 // What's needed to tell whether the next piece makes sense.
 type Names {
   defined: Map<Text, Place> = Map(),
-  awaited: Map<Text, Place> = Map(),  // These have been added to, and not defined yet.
+  awaited: Map<Text, Place> = Map(),  // In this step, these were added to before being defined.
 }
 
 pub fn read_history(documents: [Document]) -> History fails InvalidDocument {
   check_document_names(documents)
 
-  var history = History { pieces: [] }, names = Names {}
+  var history = History { pieces: [], steps: Map() }, names = Names {}
   for document in documents {
-    for piece in take read_pieces(document) {
-      names.record(piece)
-      history.pieces.push(piece)
+    for entry in take read_entries(document) {
+      match take entry {
+        :piece(piece) => {
+          names.record(piece)
+          history.pieces.push(piece)
+        }
+        :step(name, place) => {
+          names.end_step()
+          history.begin_step(name, place)
+        }
+      }
     }
   }
 
-  names.check_none_awaited()
+  names.end_step()
   history
+}
+
+fn History.begin_step(edit self, name: Str, place: Place) {
+  if @steps.get(name) is some(first) {
+    fail InvalidDocument { place, reason: :duplicate_step(name, first.place) }
+  }
+
+  @steps[name] = Step { place, first_piece: @pieces.size }
+}
+
+// Returns the pieces that had been written by the end of a step, or none if there's no such step.
+pub fn History.pieces_through(self, step: Str) -> [Piece]? {
+  from self
+
+  next = 1 + try @steps.position(step)
+  if next < @steps.size { @pieces[..@steps.value_at(next).first_piece] } else { @pieces[..] }
 }
 
 // A place names its document, so two with one name would make a source map ambiguous.
@@ -55,13 +82,16 @@ fn Names.record(edit self, piece: Piece) {
   }
 }
 
-// An addition to a chunk that's never defined most likely has a misspelled name.
-fn Names.check_none_awaited(self) {
+// An addition that's still waiting would be lost from this step's version. Most likely its name is
+// misspelled.
+fn Names.end_step(edit self) {
   for name, place in @awaited {
     if not @defined.has(name) {
       fail InvalidDocument { place, reason: :nothing_to_add_to(name) }
     }
   }
+
+  @awaited = Map()
 }
 
 // Returns the positions of the pieces that make up each chunk, in the order of its code.

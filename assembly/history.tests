@@ -43,3 +43,12 @@ test "two documents can't share a name" {
   twice = [document_of("a.md", []), document_of("a.md", [])]
   expect read_history(twice) fails InvalidDocument { reason: :duplicate_document, .. }
 }
+
+test "an addition can't wait for a definition in a later step" {
+  expect refusal(["<<a>>+=", "<!-- step: two -->", "<<a>>="]) == (2, :nothing_to_add_to("a"))
+}
+
+test "two steps can't share a name" {
+  first = Place { document: "a.md", line: 1 }
+  expect refusal(["<!-- step: a -->", "<!-- step: a -->"]) == (2, :duplicate_step("a", first))
+}

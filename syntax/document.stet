@@ -16,8 +16,10 @@ pub type Reason =
   | unclosed_block
   | malformed_header
   | misplaced_header
+  | malformed_step
   | unsafe_path(path: Text)
   | duplicate_document
+  | duplicate_step(name: Text, first: Place)
   | already_defined(name: Text, first: Place)
   | nothing_to_add_to(name: Text)
   | nothing_to_replace(name: Text)
@@ -31,10 +33,13 @@ fn explain(reason: Reason) -> Text {
     :unclosed_block => "this code block is never closed"
     :malformed_header => "a chunk's header needs a name, and a line to itself"
     :misplaced_header => "a chunk's header has to be the first line of a fenced code block"
+    :malformed_step => "a step's marker needs a name, and a line to itself"
     :unsafe_path(path) => "\"{path}\" isn't a plain relative path, such as src/main.c"
     :duplicate_document => "an earlier document has the same name"
+    :duplicate_step(name, first) => "the step \"{name}\" already began at {first}"
     :already_defined(name, first) => "<<{name}>> is already defined at {first}, so use += or :="
-    :nothing_to_add_to(name) => "<<{name}>> is added to, but isn't defined"
+    :nothing_to_add_to(name) =>
+      "<<{name}>> is added to, but isn't defined in this step or an earlier one"
     :nothing_to_replace(name) => "<<{name}>> is replaced before it's defined"
   }
 }

@@ -1,8 +1,11 @@
 // Reads what one document says, in order, without looking at what its names refer to.
 import ./document { Document, InvalidDocument, Place, Reason }
 import ./fence { Fence, parse_fence }
+import ./marker { parse_marker, resembles_marker }
 import ./notation { Content, Operator, parse_content, parse_header, resembles_header }
 import ./roots { is_safe_path, path_in }
+
+pub type Entry = piece(Piece) | step(name: Text, place: Place)
 
 // A block that defines a chunk, adds to one or replaces one. Its place is its header's.
 pub data Piece { name: Text, operator: Operator, place: Place, lines: List<Line> }
@@ -13,21 +16,33 @@ type Reader { name: Str, lines: List<Str> }
 
 const quote_marks = ascii_set("> \t")
 
-pub fn read_pieces(document: Document) -> List<Piece> fails InvalidDocument {
+pub fn read_entries(document: Document) -> List<Entry> fails InvalidDocument {
   reader = Reader { name: document.name, lines: document.text.lines() }
-  var pieces = List<Piece>(), at = 0
+  var entries = List<Entry>(), at = 0
   while at < reader.lines.size {
     if parse_fence(reader.lines[at]) is some(fence) {
       end = reader.find_closing(fence, at)
-      if reader.read_block(fence, at + 1, end) is some(piece) { pieces.push(piece) }
+      if reader.read_block(fence, at + 1, end) is some(piece) { entries.push(:piece(piece)) }
       at = end + 1
     } else {
-      reader.refuse_header(at, reader.lines[at].trim_start_chars(quote_marks))
+      if reader.read_prose(at) is some(name) { entries.push(:step(name, reader.place(at))) }
       at += 1
     }
   }
 
-  pieces
+  entries
+}
+
+// Returns the name of the step that this line begins, if any.
+fn Reader.read_prose(self, at: Int) -> Text? {
+  line = @lines[at]
+  if parse_marker(line) is some(name) { return name }
+
+  // Ignoring a mistyped marker would put its step's code into the step before.
+  if resembles_marker(line) { fail @invalid(at, :malformed_step) }
+
+  @refuse_header(at, line.trim_start_chars(quote_marks))
+  none
 }
 
 // Markdown would end the block with the document, but that would put prose into the code.

@@ -1,4 +1,8 @@
-fn read_text(text: Str) -> List<Piece> { read_pieces(Document { name: "a.md", text }) }
+fn entries_in(text: Str) -> List<Entry> { read_entries(Document { name: "a.md", text }) }
+
+fn read_text(text: Str) -> List<Piece> {
+  entries_in(text).filter_map(entry => if entry is :piece(piece) { piece } else { none })
+}
 
 fn at(line: Int) -> Place { Place { document: "a.md", line } }
 
@@ -67,4 +71,13 @@ test "a block whose header is mistyped isn't taken for an illustration" {
 test "a root can't name a file outside the output folder" {
   expect refusal("```\n<<file: ../a>>=\n```") == (2, :unsafe_path("../a"))
   expect refusal("```\n<<file:>>=\n```") == (2, :unsafe_path(""))
+}
+
+test "a marker begins a step in prose, but not in a block" {
+  expect entries_in("Prose\n<!-- step: one -->") == [:step("one", at(2))]
+  expect contents("```\n<<a>>=\n<!-- step: one -->\n```") == [:code("<!-- step: one -->")]
+}
+
+test "a mistyped marker is refused" {
+  expect refusal("# One <!-- step: one -->") == (1, :malformed_step)
 }
