@@ -7,6 +7,7 @@
 
 pub module
 
+import system
 import ./assembly/history { History, read_history }
 import ./assembly/linking { Linker }
 import ./assembly/outline { Outline, list_references }
@@ -46,6 +47,14 @@ UnknownStep is Shown {
   fn text(self) -> Text { "there's no step named \"{@name}\"" }
 }
 
+pub data TooLarge { max_bytes: Size }
+
+TooLarge is Shown {
+  fn text(self) -> Text {
+    "the files would be larger than max_bytes, which is {@max_bytes}"
+  }
+}
+
 // Reads the documents as one book, in the order given.
 pub fn parse(documents: [Document]) -> Book fails InvalidDocument {
   Book { history: read_history(documents) }
@@ -70,17 +79,25 @@ pub fn Version.undefined(self) -> List<Reference> { @outline.undefined() }
 pub fn Version.unused(self) -> List<Unused> { @outline.unused() }
 
 // Expands every root chunk, in the order that their first blocks appear.
-pub fn Version.files(self, if_undefined: IfUndefined = :refuse) -> List<File> fails Undefined {
+//
+// A page of chunks that each include the next one twice can expand to terabytes. So for documents
+// that you don't trust, pass max_bytes, which limits the text of all the files together.
+pub fn Version.files(
+  self,
+  if_undefined: IfUndefined = :refuse,
+  max_bytes: Size = system.default_decode_limit,
+) -> List<File> fails Undefined | TooLarge {
   if if_undefined is :refuse {
     references = @outline.gaps()
     if not references.is_empty() { fail Undefined { references } }
   }
 
   linker = Linker(@outline)
-  var files = List<File>()
+  var files = List<File>(), room = max_bytes
   for name, _ in @outline.chunks {
     path = path_in(name) else continue
-    expansion = linker.expand(name)
+    expansion = linker.expand(name, room) else fail TooLarge { max_bytes }
+    room -= expansion.text.size
     files.push(File { path, text: take expansion.text, sources: take expansion.sources })
   }
 

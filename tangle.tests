@@ -71,3 +71,15 @@ test "a circle in a later step doesn't spoil an earlier one" {
   expect book.at_step("1").files().is_empty()
   expect book.at_step("2") fails Circle { .. }
 }
+
+test "max_bytes limits all the files together" {
+  version = latest_of(["<<file: f>>=\n  <<a>>", "<<file: g>>=\n<<a>>", "<<a>>=\né"])
+  expect version.files(max_bytes: 8).map(file => file.text) == ["  é\n", "é\n"]
+  expect version.files(max_bytes: 7) fails TooLarge { max_bytes: 7 }
+}
+
+test "max_bytes stops a document that doubles a hundred times" {
+  doubling = List.filled_by(100, n => "<<{n}>>=\n<<{n + 1}>>\n<<{n + 1}>>")
+  blocks = doubling + ["<<100>>=\n", "<<file: f>>=\n<<0>>"]
+  expect latest_of(blocks.map(block => block[..])).files(max_bytes: 10_000) fails TooLarge { .. }
+}

@@ -26,8 +26,9 @@ pub fn LinkedChunks.add(edit self, take body: List<Part>) -> Size {
   @bodies.size - 1
 }
 
-// This keeps its own stack, so that a document can nest chunks to any depth.
-pub fn LinkedChunks.expand(self, root: Size) -> Expansion {
+// Returns none if the text would be longer than max_bytes. This keeps its own stack, so that a
+// document can nest chunks to any depth.
+pub fn LinkedChunks.expand(self, root: Size, max_bytes: Size) -> Expansion? {
   require root < @bodies.size
 
   var text = "", sources = List<Place>(), indent = ""
@@ -41,6 +42,7 @@ pub fn LinkedChunks.expand(self, root: Size) -> Expansion {
     stack.push(Frame { ..frame, next: frame.next + 1 })
     match part {
       :code(code, source) => {
+        if text.size + indent.size + code.size + 1 > max_bytes { return none }
         text.add(indent)
         text.add(code)
         text.push('\n')

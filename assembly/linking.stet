@@ -29,8 +29,9 @@ fn Linker.link(self, line: Line) -> Part? {
   }
 }
 
-pub fn Linker.expand(self, name: Str) -> Expansion {
+// Returns none if the text would be longer than max_bytes.
+pub fn Linker.expand(self, name: Str, max_bytes: Size) -> Expansion? {
   require @numbers.has(name)
 
-  @chunks.expand(@numbers[name])
+  @chunks.expand(@numbers[name], max_bytes)
 }

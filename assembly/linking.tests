@@ -1,6 +1,8 @@
 import ./samples { pieces_of }
 
-fn expand_main(blocks: [Str]) -> Expansion { Linker(Outline(pieces_of(blocks))).expand("main") }
+fn expand_main(blocks: [Str]) -> Expansion {
+  Linker(Outline(pieces_of(blocks))).expand("main", 1000) else panic("the samples are small")
+}
 
 test "indentation adds up through nested references, and ends with each" {
   output = expand_main(["<<b>>=\n3\n 4", "<<main>>=\n1\n\t<<a>>\n6", "<<a>>=\n2\n  <<b>>\n5"])
