@@ -1,0 +1,50 @@
+// Tries documents that nobody would mean to write.
+import tangle { Document, File }
+
+table Scrap        | text: Str {
+  fence            | "```"
+  listed_fence     | "1. ~~~"
+  tildes           | "   ~~~"
+  root             | "```\n<<file: f>>="
+  definition       | "```\n<<a>>="
+  addition         | "```\n<<a>>+="
+  replacement      | "```\n<<a>>:="
+  whole_root       | "```\n<<file: f>>=\n é\n\t<<a>>\n```"
+  whole_definition | "```\n<<a>>=\né\n```"
+  header           | "<<a>>="
+  reference        | " <<a>>"
+  marker           | "<!-- step: b -->"
+  code             | " é\r"
+  blank            | ""
+}
+
+fn joined(scraps: [Scrap]) -> Text { scraps.map(scrap => "{scrap.text}\n").join("") }
+
+fn files_of(text: Str) -> List<File> {
+  tangle.parse([Document { name: "a.md", text }]).latest().files(:leave_out)
+}
+
+test "any text is built or refused" (before: List<Scrap>, text: Text, after: List<Scrap>) {
+  _ = files_of(joined(before) + text + joined(after)) catch e {
+    expect not "{e}".is_empty()
+    return
+  }
+}
+
+test "an output line ends with the text of its source" (scraps: List<Scrap>) {
+  text = joined(scraps)
+  files = files_of(text) catch _ { return }
+  for file in files {
+    expect file.text.count("\n") == file.sources.size
+    for at, line in file.text.lines() {
+      expect line.ends_with(text.lines()[file.sources[at].line - 1].trim_start())
+    }
+  }
+}
+
+test "nothing in a later step changes an earlier one" (scraps: List<Scrap>) {
+  earlier = "<!-- step: a -->\n" + joined([:whole_root, :whole_definition])
+  text = earlier + joined([:marker]) + joined(scraps)
+  book = tangle.parse([Document { name: "a.md", text }]) catch _ { return }
+  expect book.at_step("a").files() == files_of(earlier)
+}
