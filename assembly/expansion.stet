@@ -6,6 +6,7 @@ pub type Part = code(text: Text, source: Place) | insertion(indent: Text, target
 
 // A chunk can only insert earlier ones, so there's no circle.
 pub type LinkedChunks { pub readonly bodies: List<List<Part>> = [] }
+  claim has_no_circle(@bodies)
 
 pub data Expansion { text: Text, sources: List<Place> }
 
@@ -31,9 +32,21 @@ pub fn LinkedChunks.add(edit self, take body: List<Part>) -> Size {
 pub fn LinkedChunks.expand(self, root: Size, max_bytes: Size) -> Expansion? {
   require root < @bodies.size
 
+  spec wanted = lines_from(@bodies, root, 0, [])
+
+  claim (result is none) == (text_of(wanted).size > max_bytes)
+  claim if result is some(expansion) {
+    expansion.text.bytes == text_of(wanted) and expansion.sources == sources_of(wanted)
+  }
+
   var text = "", sources = List<Place>(), indent = ""
   var stack: List<Frame> = [Frame { chunk: root, next: 0, outer_indent_size: 0 }]
   while stack.pop() is some(frame) {
+    invariant every open in stack { open.chunk < @bodies.size }
+    invariant text.size <= max_bytes
+    invariant text.bytes + text_of(lines_left(@bodies, stack, indent.bytes)) == text_of(wanted)
+    invariant sources + sources_of(lines_left(@bodies, stack, indent.bytes)) == sources_of(wanted)
+
     part = @bodies[frame.chunk].get(frame.next) else {
       indent.truncate(frame.outer_indent_size)
       continue
@@ -57,3 +70,67 @@ pub fn LinkedChunks.expand(self, root: Size, max_bytes: Size) -> Expansion? {
 
   Expansion { text, sources }
 }
+
+// The claims above are written in terms of these definitions, which are never compiled.
+
+spec data OutputLine { text: [u8], source: Place }
+
+spec fn has_no_circle(bodies: [List<Part>]) -> Bool {
+  every chunk, body in bodies {
+    every part in body {
+      if part is :insertion(_, target) { target < chunk }
+    }
+  }
+}
+
+// What a chunk's parts expand to, from the one at `first` on, inside references whose indentation
+// adds up to `indent`.
+spec fn lines_from(bodies: [List<Part>], chunk: Int, first: Int, indent: [u8]) -> [OutputLine] {
+  decreases (chunk, if 0 <= chunk < bodies.size { bodies[chunk].size - first } else { 0 })
+
+  if not (0 <= chunk < bodies.size and 0 <= first < bodies[chunk].size) { return [] }
+  rest = lines_from(bodies, chunk, first + 1, indent)
+  match bodies[chunk][first] {
+    :code(code, source) => [OutputLine { text: indent + code.bytes, source }] + rest
+    :insertion(more, target) => {
+      if target < chunk { lines_from(bodies, target, 0, indent + more.bytes) + rest } else { rest }
+    }
+  }
+}
+
+// Indenting a reference puts that indentation before every line that it inserts, however deeply
+// nested, and changes nothing else.
+pub proof fn every_line_is_indented(
+  bodies: [List<Part>],
+  chunk: Int,
+  first: Int,
+  outer: [u8],
+  inner: [u8],
+) {
+  decreases (chunk, if 0 <= chunk < bodies.size { bodies[chunk].size - first } else { 0 })
+
+  claim lines_from(bodies, chunk, first, outer + inner)
+    == indented(lines_from(bodies, chunk, first, inner), outer)
+
+  if not (0 <= chunk < bodies.size and 0 <= first < bodies[chunk].size) { return }
+  every_line_is_indented(bodies, chunk, first + 1, outer, inner)
+  if bodies[chunk][first] is :insertion(more, target) and target < chunk {
+    every_line_is_indented(bodies, target, 0, outer, inner + more.bytes)
+  }
+}
+
+spec fn indented(lines: [OutputLine], indent: [u8]) -> [OutputLine] {
+  lines.map(line => OutputLine { text: indent + line.text, source: line.source })
+}
+
+// What the chunks on the stack have yet to write.
+spec fn lines_left(bodies: [List<Part>], stack: [Frame], indent: [u8]) -> [OutputLine] {
+  top = stack.last() else return []
+  outer_indent = indent[..min(top.outer_indent_size, indent.size)]
+  lines_from(bodies, top.chunk, top.next, indent)
+    + lines_left(bodies, stack[..stack.size - 1], outer_indent)
+}
+
+spec fn text_of(lines: [OutputLine]) -> [u8] { lines.flat_map(line => line.text + ['\n']) }
+
+spec fn sources_of(lines: [OutputLine]) -> [Place] { lines.map(line => line.source) }
