@@ -96,8 +96,17 @@ fn Names.end_step(edit self) {
 
 // Returns the positions of the pieces that make up each chunk, in the order of its code.
 pub fn gather(pieces: [Piece]) -> Map<Text, List<Int>> {
+  claim has_all_in_force(result, pieces, pieces.size)
+  claim every name, positions in result {
+    has_only_in_force(positions, name, pieces, pieces.size) and is_in_order(positions, pieces)
+  }
+
   var chunks = Map<Text, List<Int>>()
   for at, piece in pieces {
+    invariant has_all_in_force(chunks, pieces, at)
+    invariant every name, positions in chunks { has_only_in_force(positions, name, pieces, at) }
+    invariant every _, positions in chunks { is_in_order(positions, pieces) }
+
     edit positions = chunks.get_or_insert(piece.name, [])
     match piece.operator {
       :define => positions.insert(0, at)
@@ -107,4 +116,42 @@ pub fn gather(pieces: [Piece]) -> Map<Text, List<Int>> {
   }
 
   chunks
+}
+
+// The claims above are written in terms of these definitions, which are never compiled.
+
+// Whether a piece is among the first `count`, and none of those replaces it.
+spec fn is_in_force(pieces: [Piece], at: Int, count: Int) -> Bool {
+  0 <= at < count <= pieces.size and every later in at + 1..count {
+    not (pieces[later].name == pieces[at].name and pieces[later].operator is :replace)
+  }
+}
+
+spec fn has_all_in_force(chunks: Map<Text, List<Int>>, pieces: [Piece], count: Int) -> Bool {
+  every at, piece in pieces {
+    if is_in_force(pieces, at, count) {
+      chunks.get(piece.name) is some(positions) and positions.has(at)
+    }
+  }
+}
+
+spec fn has_only_in_force(positions: [Int], name: Text, pieces: [Piece], count: Int) -> Bool {
+  every at in positions { is_in_force(pieces, at, count) and pieces[at].name == name }
+}
+
+// No piece is repeated, a definition comes first, and the rest are in the order of the documents.
+spec fn is_in_order(positions: [Int], pieces: [Piece]) -> Bool {
+  every j in 0..positions.size {
+    every i in 0..j {
+      if is_definition(pieces, positions[i]) {
+        positions[i] != positions[j]
+      } else {
+        positions[i] < positions[j] and not is_definition(pieces, positions[j])
+      }
+    }
+  }
+}
+
+spec fn is_definition(pieces: [Piece], at: Int) -> Bool {
+  pieces.get(at) is some(piece) and piece.operator is :define
 }
