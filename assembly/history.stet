@@ -3,6 +3,7 @@ import ../syntax/document { Document, InvalidDocument, Place }
 import ../syntax/reader { Piece, read_entries }
 
 pub type History { pub readonly pieces: List<Piece>, pub readonly steps: Map<Text, Step> }
+  claim every _, step in @steps { step.first_piece <= @pieces.size }
 
 // A step lasts until the next one begins, even in another document.
 pub data Step { place: Place, first_piece: Size }
@@ -22,7 +23,7 @@ pub fn read_history(documents: [Document]) -> History fails InvalidDocument {
       match take entry {
         :piece(piece) => {
           names.record(piece)
-          history.pieces.push(piece)
+          history.add_piece(piece)
         }
         :step(name, place) => {
           names.end_step()
@@ -36,7 +37,27 @@ pub fn read_history(documents: [Document]) -> History fails InvalidDocument {
   history
 }
 
+fn History.add_piece(edit self, take piece: Piece) {
+  claim @pieces == old @pieces + [old piece] and identical(@steps, old @steps)
+
+  // A piece never gets into a step that has ended.
+  claim every step: Text {
+    if @has_ended(step) { @pieces_through(step) == (old self).pieces_through(step) }
+  }
+
+  @pieces.push(piece)
+}
+
 fn History.begin_step(edit self, name: Str, place: Place) {
+  claim @pieces == old @pieces and fails == (old @steps).has(name)
+
+  // Every earlier step has then ended, and keeps just the pieces that it had.
+  claim if succeeds {
+    every step, _ in old @steps {
+      @has_ended(step) and @pieces_through(step) == (old self).pieces_through(step)
+    }
+  }
+
   if @steps.get(name) is some(first) {
     fail InvalidDocument { place, reason: :duplicate_step(name, first.place) }
   }
@@ -47,6 +68,9 @@ fn History.begin_step(edit self, name: Str, place: Place) {
 // Returns the pieces that had been written by the end of a step, or none if there's no such step.
 pub fn History.pieces_through(self, step: Str) -> [Piece]? {
   from self
+
+  claim (result is not none) == @steps.has(step)
+  claim if result is some(pieces) and not @has_ended(step) { pieces == @pieces }
 
   next = 1 + try @steps.position(step)
   if next < @steps.size { @pieces[..@steps.value_at(next).first_piece] } else { @pieces[..] }
@@ -119,6 +143,10 @@ pub fn gather(pieces: [Piece]) -> Map<Text, List<Int>> {
 }
 
 // The claims above are written in terms of these definitions, which are never compiled.
+
+spec fn History.has_ended(self, step: Str) -> Bool {
+  @steps.position(step) is some(at) and at + 1 < @steps.size
+}
 
 // Whether a piece is among the first `count`, and none of those replaces it.
 spec fn is_in_force(pieces: [Piece], at: Int, count: Int) -> Bool {
