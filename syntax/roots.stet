@@ -16,6 +16,10 @@ pub fn path_in(name: Str) -> Str? {
 // Windows takes a backslash for a separator and a colon for a drive, and ignores the dots and
 // spaces that end a name. Refusing ./a and a//b also stops two roots from spelling one path.
 pub fn is_safe_path(path: Str) -> Bool {
+  claim if result {
+    not path.starts_with("/") and every part in path.parts('/') { part != ".." }
+  }
+
   not path.has('\\')
     and not path.has(':')
     and not path.has_controls()
