@@ -31,6 +31,11 @@ pub fn resembles_header(line: Str) -> Bool {
     and Operator.all.any(operator => line.contains(">>{operator.symbol}"))
 }
 
+// Whether a header follows something else on the line, such as a fence or the start of a comment.
+pub fn ends_with_header(line: Str) -> Bool {
+  line.bytes.find_bytes("<<") is some(start) and parse_header(line[start..]) is not none
+}
+
 pub fn parse_content(line: Str) -> Content {
   indent = indent_of(line)
   rest = line[indent.size..]

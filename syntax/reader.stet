@@ -2,7 +2,9 @@
 import ./document { Document, InvalidDocument, Place, Reason }
 import ./fence { Fence, parse_fence }
 import ./marker { parse_marker, resembles_marker }
-import ./notation { Content, Operator, parse_content, parse_header, resembles_header }
+import ./notation {
+  Content, Operator, ends_with_header, parse_content, parse_header, resembles_header,
+}
 import ./roots { is_safe_path, path_in }
 
 pub type Entry = piece(Piece) | step(name: Text, place: Place)
@@ -21,6 +23,7 @@ pub fn read_entries(document: Document) -> List<Entry> fails InvalidDocument {
   var entries = List<Entry>(), at = 0
   while at < reader.lines.size {
     if parse_fence(reader.lines[at]) is some(fence) {
+      if ends_with_header(reader.lines[at]) { fail reader.invalid(at, :misplaced_header) }
       end = reader.find_closing(fence, at)
       if reader.read_block(fence, at + 1, end) is some(piece) { entries.push(:piece(piece)) }
       at = end + 1
@@ -79,7 +82,10 @@ fn Reader.check_illustration(self, fence: Fence, first: Int, end: Int) {
   // This lets a document show the notation itself.
   if fence.language is "markdown" | "md" { return }
 
-  if resembles_header(@lines[first]) { fail @invalid(first, :malformed_header) }
+  if resembles_header(@lines[first]) or ends_with_header(@lines[first]) {
+    fail @invalid(first, :malformed_header)
+  }
+
   for at in first..end { @refuse_header(at, @lines[at]) }
 }
 

@@ -81,3 +81,8 @@ test "a marker begins a step in prose, but not in a block" {
 test "a mistyped marker is refused" {
   expect refusal("# One <!-- step: one -->") == (1, :malformed_step)
 }
+
+test "a header that's written as other tools have it isn't lost" {
+  expect refusal("```python <<a>>+=\nx\n```") == (1, :misplaced_header)
+  expect refusal("```python\n# <<a>>+=\nx\n```") == (2, :malformed_header)
+}
