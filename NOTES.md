@@ -16,3 +16,19 @@ SPEC.md leaves these open. Each says what the package does for now.
 5. Every output line leads back to the line of the document that it came from.
 6. Code is never left out silently: a chunk is in a file, or was replaced, or is listed as unused or undefined, or the document is refused.
 7. A document can't name a file outside the folder that I write to.
+
+## Other rules that a user would notice
+- Names are case-sensitive, but spacing doesn't count: `<< read  input >>` is `<<read input>>`. The same goes for a root's path, and for a step's name in its marker.
+- A name can't be blank, begin with `<`, or hold `<<` or `>>`. A line such as `<<<a>>>` is plain code.
+- A root's path is refused if it has a backslash, a colon, a control character, or a part that's empty or only dots and spaces. `<<file::open>>` isn't a root.
+- Every output line ends with LF, even if the document has CR LF. An empty chunk leaves no line.
+- Tabs and spaces in indentation are copied as they are. The indentation of a block's own fence, as in a list item, is removed first.
+- A fence counts at any indentation, and inside an HTML comment, which is a way to hide a chunk from readers. A chunk in a block quote is refused.
+- Blank lines may come before a header. A block that's never closed is refused, and so is one whose first line is almost a header, such as `# <<a>>=`.
+- A step's marker needs a line to itself, and is refused otherwise, unless it's mentioned between backticks. In a code block, it's only code.
+- Two documents can't have the same name, and nor can two steps.
+- A replacement has to come after its chunk's definition.
+- A document that's refused has only one fault reported, and no step can be built from its book.
+- A circle refuses each version that has it, even if no file uses it, and no other version. If there are several circles, one is named.
+- An undefined reference in an unused chunk is listed, but doesn't stop a build.
+- Files and unused chunks are listed in the order of their first blocks. Undefined references are listed chunk by chunk, in that order.
