@@ -50,6 +50,7 @@ fn History.add_piece(edit self, take piece: Piece) {
 
 fn History.begin_step(edit self, name: Str, place: Place) {
   claim @pieces == old @pieces and fails == (old @steps).has(name)
+  claim if succeeds { @steps.has(name) and not @has_ended(name) }
 
   // Every earlier step has then ended, and keeps just the pieces that it had.
   claim if succeeds {
