@@ -20,8 +20,28 @@ pub fn is_safe_path(path: Str) -> Bool {
     not path.starts_with("/") and every part in path.parts('/') { part != ".." }
   }
 
+  // Nor can it leave on Windows, as ..\a, C:a and ".. /a" would, or be cut short by a NUL.
+  claim if result {
+    not path.has('\\') and not path.has(':') and not path.has_controls()
+  }
+
+  claim if result {
+    every part in path.parts('/') { is_more_than_dots(part) }
+  }
+
+  // Any other path is accepted.
+  claim result
+    or path.has('\\')
+    or path.has(':')
+    or path.has_controls()
+    or any part in path.parts('/') { not is_more_than_dots(part) }
+
   not path.has('\\')
     and not path.has(':')
     and not path.has_controls()
     and path.split('/').all(part => part.bytes.any(byte => not dots_and_spaces.has(byte)))
+}
+
+spec fn is_more_than_dots(part: [u8]) -> Bool {
+  any byte in part { byte != '.' and byte != ' ' }
 }

@@ -14,3 +14,8 @@ test "a path that could leave its folder, or that has a plainer spelling, isn't"
   expect not is_safe_path(each("", "/a", "..", "a/../../b", ".. /a", "..\\a", "C:a", "a\u{0}"))
   expect not is_safe_path(each("./a", "a//b", "a/"))
 }
+
+test "a backslash, a colon or a control character is refused anywhere in a path" {
+  unsafe = each("\\", ":", "\u{0}", "\n", "\u{7f}", "\u{85}")
+  expect not is_safe_path(each("{unsafe}a", "a{unsafe}", "a/b{unsafe}c"))
+}
