@@ -2,6 +2,7 @@
 import ./roots { path_in }
 
 pub const blanks = ascii_set(" \t")
+const comment_ends = ascii_set("*/->)} \t")
 
 pub table Operator | symbol: Str {
   define           | "="
@@ -25,15 +26,46 @@ pub fn parse_header(line: Str) -> Header? {
   none
 }
 
-// Whether the line was probably meant as a header, even if it has no name or has code after it.
+// Whether the line was probably meant as a header, even if it has no name, has code after it, or
+// has a mistake in its brackets or its operator.
 pub fn resembles_header(line: Str) -> Bool {
-  line.trim_start().starts_with("<<")
-    and Operator.all.any(operator => line.contains(">>{operator.symbol}"))
+  text = line.trim()
+  if not text.starts_with("<<") {
+    return text.first_chars(2).has('<')
+      and Operator.all.any(operator => text.ends_with(">{operator.symbol}"))
+  }
+
+  squeezed = text.words().list().join("")
+  has_operator = [">=", ">+", ">:"].any(start => squeezed.contains(start)) or text.ends_with("=")
+  has_operator and not is_bit_string(text)
+}
+
+// Whether the line would be a header if it had an operator, perhaps in place of its last character.
+pub fn lacks_operator(line: Str) -> Bool {
+  text = line.trim()
+  (_, after) = text.cut_last_text(">>")
+  text.starts_with("<<")
+    and after is some(rest)
+    and rest.char_count() <= 1
+    and not is_bit_string(text)
+}
+
+// Erlang and Elixir have lines such as <<1, 2>> and <<Size:8, Rest/binary>> = Packet.
+fn is_bit_string(text: Str) -> Bool {
+  (inside, after) = text.trim_prefix("<<").cut_text(">>")
+  has_sizes = inside.bytes.any(byte => byte.is_digit()) or inside.ends_with("binary")
+  after is some(rest)
+    and (rest is "" | "." or rest.starts_with(" = "))
+    and (inside.has(':') or inside.has(','))
+    and has_sizes
+    and path_in(inside.trim_start()) is none
 }
 
 // Whether a header follows something else on the line, such as a fence or the start of a comment.
+// The end of that comment may come after it.
 pub fn ends_with_header(line: Str) -> Bool {
-  line.bytes.find_bytes("<<") is some(start) and parse_header(line[start..]) is not none
+  line.bytes.find_bytes("<<") is some(start)
+    and parse_header(line[start..].trim_end_chars(comment_ends)) is not none
 }
 
 pub fn parse_content(line: Str) -> Content {

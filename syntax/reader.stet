@@ -3,7 +3,8 @@ import ./document { Document, InvalidDocument, Place, Reason }
 import ./fence { Fence, parse_fence }
 import ./marker { parse_marker, resembles_marker }
 import ./notation {
-  Content, Operator, ends_with_header, parse_content, parse_header, resembles_header,
+  Content, Operator, ends_with_header, lacks_operator, parse_content, parse_header,
+  resembles_header,
 }
 import ./roots { is_safe_path, path_in }
 
@@ -79,13 +80,16 @@ fn Reader.read_block(self, fence: Fence, start: Int, end: Int) -> Piece? {
 }
 
 fn Reader.check_illustration(self, fence: Fence, first: Int, end: Int) {
-  // This lets a document show the notation itself.
-  if fence.language is "markdown" | "md" { return }
-
-  if resembles_header(@lines[first]) or ends_with_header(@lines[first]) {
+  line = @lines[first]
+  has_code = @lines[first + 1..end].any(later => not later.is_blank())
+  if resembles_header(line) or (lacks_operator(line) and has_code) {
     fail @invalid(first, :malformed_header)
   }
 
+  // This lets a document show the notation itself.
+  if fence.language is "markdown" | "md" { return }
+
+  if ends_with_header(line) { fail @invalid(first, :malformed_header) }
   for at in first..end { @refuse_header(at, @lines[at]) }
 }
 

@@ -65,7 +65,31 @@ test "a forgotten fence doesn't swallow the next chunk" {
 }
 
 test "a block whose header is mistyped isn't taken for an illustration" {
-  expect refusal("```\n<<a>>= x\n```") == (2, :malformed_header)
+  line = each("<<a>>= x", "<<a>> += y", "<<a>> = y", "<<a>>+ =", "<<a>>+", "<<a>+=", "<a>>=")
+  expect refusal("```{each("", "md")}\n{line}\n```") == (2, :malformed_header)
+}
+
+test "a block that begins with a reference is refused, if it has code to lose" {
+  expect refusal("```\n{each("<<a>>", "<<file: 1.c>>")}\nx\n```") == (2, :malformed_header)
+  expect read_text("```\n<<a>>\n\n```").is_empty()
+}
+
+test "an illustration can begin with code that has angle brackets" {
+  line = each(
+    "<<Size:8>> = Packet",
+    "<<head, rest::binary>> = data",
+    "<<1, 2>>.",
+    "<<<<<<< HEAD",
+    "<<EOF",
+    "<< p->name;",
+    "<a href=",
+    "<expr> ::=",
+    "<p>a</p>",
+    "x >>= 1",
+    "let x: Vec<Vec<T>> =",
+  )
+
+  expect read_text("```\n{line}\nx\n```").is_empty()
 }
 
 test "a root can't name a file outside the output folder" {
@@ -85,4 +109,6 @@ test "a mistyped marker is refused" {
 test "a header that's written as other tools have it isn't lost" {
   expect refusal("```python <<a>>+=\nx\n```") == (1, :misplaced_header)
   expect refusal("```python\n# <<a>>+=\nx\n```") == (2, :malformed_header)
+  comment = each("/* <<a>>+= */", "<!-- <<a>>+= -->", "(* <<a>>+= *)")
+  expect refusal("```\n{comment}\nx\n```") == (2, :malformed_header)
 }

@@ -1,0 +1,43 @@
+// Makes every slip of one key in the notation. None may lose code without a word.
+import tangle { Document }
+
+const keys: Str = "<>+:=-!,.;_ \tx1é\u{a0}—"
+
+// Returns the text with one character left out, added, changed or swapped with the next.
+fn slips_in(text: Str) -> List<Text> {
+  chars = text.char_list().map(char => "{char}")
+  var slips = List<Text>()
+  for at in 0..=chars.size {
+    before = chars[..at].join("")
+    for key in keys.chars { slips.push("{before}{key}{chars[at..].join("")}") }
+    if at == chars.size { break }
+
+    after = chars[at + 1..].join("")
+    slips.push(before + after)
+    for key in keys.chars { slips.push("{before}{key}{after}") }
+    if at > 0 {
+      slips.push("{chars[..at - 1].join("")}{chars[at]}{chars[at - 1]}{after}")
+    }
+  }
+
+  slips
+}
+
+// Whether the line "needle" is in a file, or else the author is told that something's wrong.
+fn is_built_or_reported(text: Str) -> Bool {
+  version = tangle.parse([Document { name: "a.md", text }]).latest() catch _ { return true }
+  not version.unused().is_empty() or version.files().any(file => file.text.contains("needle"))
+}
+
+test "no slip in a header loses the block's code" {
+  set_time_limit(120s)
+  start = "```\n<<file: f>>=\n<<a>>\n```\n```\n<<a>>=\n```\n"
+  language = each("", "c", "markdown")
+  for header in ["<<a>>+=", "<<a>>:=", "<<b c>>=", "<<S::f>>=", "<<file: 1/g>>="] {
+    lost = slips_in(header).filter(slip => {
+      not is_built_or_reported("{start}```{language}\n{slip}\nneedle\n```\n")
+    })
+
+    expect lost == []
+  }
+}
