@@ -8,6 +8,7 @@ SPEC.md leaves these open. Each says what the package does for now.
 - **Which chunks are roots?** Those named `file: PATH`. If every chunk that nothing refers to were a root, none could be unused.
 - **Where does an addition go that's written before its chunk's definition?** After the definition, like any other addition. The definition has to come before that step ends.
 - **Is a block that begins with `<<a>>` an illustration, or a chunk whose `=` was forgotten?** If more lines follow, it's refused, since they'd be lost. An illustration can begin with some other line. What looks like an Erlang bit string, such as `<<1, 2>>` or `<<Size:8>> = Packet`, is taken for code, so a header that's mistyped in just that way is missed.
+- **Which comments are mistyped markers?** Those that are one slip away from `step:`, or have `step` and then a number, a sign or a single word. So `<!-- stop: here -->` and `<!-- Step 2 -->` are refused. `<!-- step read input -->` is taken for prose, since it looks just like `<!-- step through this -->`, and its blocks stay in the step before.
 
 ## Rules that must always hold
 1. Every line of an inserted chunk gets the indentation of its reference, and is otherwise as I wrote it.
@@ -26,7 +27,7 @@ SPEC.md leaves these open. Each says what the package does for now.
 - Tabs and spaces in indentation are copied as they are. The indentation of a block's own fence, as in a list item, is removed first.
 - A fence counts at any indentation, and inside an HTML comment, which is a way to hide a chunk from readers. A chunk in a block quote is refused.
 - Blank lines may come before a header. A block that's never closed is refused, and so is one whose first line is almost a header, such as `# <<a>>=`, `<<a>> += y`, `<<a>>+` or `<<a>+=`. That goes for a `markdown` block too, unless the line only ends with a header, as the first of those does.
-- A step's marker needs a line to itself, and is refused otherwise, unless it's mentioned between backticks. In a code block, it's only code.
+- A step's marker needs one line to itself. One that shares its line, takes several or is mistyped is refused, unless it's mentioned between backticks. In a code block, it's only code.
 - Two documents can't have the same name, and nor can two steps.
 - A replacement has to come after its chunk's definition.
 - A document that's refused has only one fault reported, and no step can be built from its book.

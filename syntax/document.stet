@@ -33,7 +33,7 @@ fn explain(reason: Reason) -> Text {
     :unclosed_block => "this code block is never closed"
     :malformed_header => "a chunk's header is <<name>> and then =, += or :=, on a line to itself"
     :misplaced_header => "a chunk's header has to be the first line of a fenced code block"
-    :malformed_step => "a step's marker needs a name, and a line to itself"
+    :malformed_step => "a step's marker is <!-- step: name -->, on a line to itself"
     :unsafe_path(path) => "\"{path}\" isn't a plain relative path, such as src/main.c"
     :duplicate_document => "an earlier document has the same name"
     :duplicate_step(name, first) => "the step \"{name}\" already began at {first}"

@@ -1,4 +1,6 @@
 // Recognizes the comment that begins a step of a tutorial: <!-- step: name -->
+import unicode
+import ./fence { parse_fence }
 import ./notation { single_spaced }
 
 const keyword = "step:"
@@ -11,19 +13,74 @@ pub fn parse_marker(line: Str) -> Text? {
   if name.is_empty() { none } else { name }
 }
 
-// Whether the line was probably meant as a marker, even if it has no name or shares its line.
-// Prose can mention one between backticks.
-pub fn resembles_marker(line: Str) -> Bool {
-  parts = line.split_text("<!--")
-  for at in 1..parts.size {
-    if starts_with_keyword(parts[at].trim_start()) and not parts[at - 1].ends_with("`") {
-      return true
-    }
-  }
-
-  false
-}
-
 fn starts_with_keyword(comment: Str) -> Bool {
   comment.first_bytes(keyword.size).equals_no_case_ascii(keyword)
+}
+
+// Whether what was probably meant as a marker begins on this line, even if it takes several.
+pub fn resembles_marker_at(lines: [Str], at: Int) -> Bool {
+  line = lines[at]
+  if not line.contains("<!") { return has_mistyped_opening(line.trim()) }
+  if line.cut_last_text("<!").1 is some(comment) and comment.contains("->") {
+    return resembles_marker(line)
+  }
+
+  // Stopping at the next comment also keeps this from reading any line twice.
+  rest = lines[at + 1..]
+  size =
+    rest.find_where(next => next.contains("<!") or parse_fence(next) is not none) else rest.size
+  resembles_marker(lines[at..at + 1 + size].join(" "))
+}
+
+// Whether the text was probably meant as a marker, even if it has no name, shares its line or is
+// mistyped. Prose can mention one between backticks.
+fn resembles_marker(text: Str) -> Bool {
+  parts = text.split_text("<!")
+  for at in 1..parts.size {
+    is_mention = parts[at - 1].ends_with("`") and parts[at].has('`')
+    (comment, _) = parts[at].trim_prefix("--").cut_text("->")
+    if not is_mention and names_a_step(comment) { return true }
+  }
+
+  has_mistyped_opening(text.trim())
+}
+
+// As in <-- step: name -->
+fn has_mistyped_opening(text: Str) -> Bool {
+  if not text.ends_with("-->") { return false }
+  (opening, rest) = text.first_chars("<!--  {keyword}".size).lower_ascii().cut_text(keyword)
+  rest is not none and opening.has('-')
+}
+
+// This is true of "step : two", "step two" and "stpe: two", but not of "step through this".
+fn names_a_step(comment: Str) -> Bool {
+  text = from_first_letter(comment).trim_end_chars("-").lower_ascii()
+  after = text.strip_prefix("step") else return [-1, 0, 1].any(
+    extra => is_one_slip_apart(text.first_chars(keyword.size + extra), keyword)
+  )
+
+  // One more letter may be a slip, but two make another word, such as "stepper".
+  rest = if starts_with_letter(after) { after[after.first_chars(1).size..] } else { after }
+  words = rest.words_n(2)
+  not starts_with_letter(rest)
+    and (words.size < 2 or not starts_with_letter(words[0]) or words[0].has(':'))
+}
+
+fn from_first_letter(text: Str) -> Str {
+  for (at, char) in unicode.char_indices(text) {
+    if unicode.is_letter(char) { return text[at..] }
+  }
+
+  ""
+}
+
+fn starts_with_letter(text: Str) -> Bool { text.chars.first() is some(c) and unicode.is_letter(c) }
+
+// Whether at most one character was left out, added, changed or swapped with the next.
+fn is_one_slip_apart(typed: Str, meant: Str) -> Bool {
+  start = typed.common_prefix(meant).size
+  end = typed[start..].common_suffix(meant[start..]).size
+  wrong = typed[start..typed.size - end].char_list()
+  right = meant[start..meant.size - end].char_list()
+  (wrong.size <= 1 and right.size <= 1) or (wrong.size == 2 and wrong.reversed() == right)
 }

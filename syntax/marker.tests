@@ -12,3 +12,33 @@ test "a marker with no name, or that shares its line, only resembles one" {
     each("<!-- step: -->", "<!-- step: a", "# A <!-- step: a -->", "<!-- step: a --><!-- b -->")
   expect parse_marker(line) is none and resembles_marker(line)
 }
+
+test "so does one that's mistyped" {
+  line = each(
+    "<!-- step : two -->",
+    "<!--- step: two --->",
+    "<!-- step two -->",
+    "<!-- Step 2: the end -->",
+    "<!-- step two: the end -->",
+    "<!-- stpe: two -->",
+    "<-- step: two -->",
+    "<!— step: two —>",
+    "`code`<!-- step: two -->",
+  )
+
+  expect parse_marker(line) is none and resembles_marker(line)
+}
+
+test "a comment that's about something else doesn't" {
+  comment =
+    each("steps to take", "stepper motor", "TODO: a step", "next step: test", "setup: a", "")
+  expect not resembles_marker("<!-- {comment} -->")
+}
+
+test "a comment is followed onto later lines, up to its end" {
+  expect resembles_marker_at(["<!--", "", "step: two", "-->"], 0)
+  expect not resembles_marker_at(["<!--", "step", "through this", "-->"], 0)
+  expect not resembles_marker_at(["<!--", "-->", "Step 2: the end"], 0)
+  expect not resembles_marker_at(["<!--", "```", "<<step two>>="], 0)
+  expect not resembles_marker_at(["A comment begins with <!--", "<!-- step: two -->"], 0)
+}

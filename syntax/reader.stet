@@ -1,7 +1,7 @@
 // Reads what one document says, in order, without looking at what its names refer to.
 import ./document { Document, InvalidDocument, Place, Reason }
 import ./fence { Fence, parse_fence }
-import ./marker { parse_marker, resembles_marker }
+import ./marker { parse_marker, resembles_marker_at }
 import ./notation {
   Content, Operator, ends_with_header, lacks_operator, parse_content, parse_header,
   resembles_header,
@@ -43,7 +43,7 @@ fn Reader.read_prose(self, at: Int) -> Text? {
   if parse_marker(line) is some(name) { return name }
 
   // Ignoring a mistyped marker would put its step's code into the step before.
-  if resembles_marker(line) { fail @invalid(at, :malformed_step) }
+  if resembles_marker_at(@lines, at) { fail @invalid(at, :malformed_step) }
 
   @refuse_header(at, line.trim_start_chars(quote_marks))
   none

@@ -104,6 +104,8 @@ test "a marker begins a step in prose, but not in a block" {
 
 test "a mistyped marker is refused" {
   expect refusal("# One <!-- step: one -->") == (1, :malformed_step)
+  marker = each("<!-- step : two -->", "<!--- step: two --->", "<!--\nstep: two\n-->")
+  expect refusal("Prose\n{marker}") == (2, :malformed_step)
 }
 
 test "a header that's written as other tools have it isn't lost" {

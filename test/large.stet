@@ -53,6 +53,10 @@ fn main() {
     List.filled_by(1000, n => n).all(n => book.at_step("{n}").files()[0].sources.size == n + 2)
   })
 
+  verify("100,000 comments that are never closed", () => {
+    build("<!-- a comment\nthat goes on\n".repeat(100_000)).is_empty()
+  })
+
   verify("lines of ten megabytes", () => {
     ["- ", "<!--", "<<", "@"].all(part => {
       line = part.repeat(10_000_000 / part.size)

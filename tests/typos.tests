@@ -41,3 +41,20 @@ test "no slip in a header loses the block's code" {
     expect lost == []
   }
 }
+
+// Whether the document is refused, or else the block after the marker stays out of the step before.
+fn ends_the_step(marker: Str) -> Bool {
+  text = "<!-- step: one -->\n```\n<<file: f>>=\n```\n{marker}\n```\n<<file: f>>+=\nlater\n```\n"
+  book = tangle.parse([Document { name: "a.md", text }]) catch _ { return true }
+  book.at_step("one").files()[0].text == ""
+}
+
+test "no slip in a marker puts its blocks into the step before" {
+  marker = each("<!-- step: two -->", "<!--step:2-->", "<!-- Step: größe -->")
+  expect slips_in(marker).filter(slip => not ends_the_step(slip)) == []
+}
+
+test "nor does breaking a marker into lines" {
+  gaps = List.filled_by(4, _ => copy each(" ", "\n", "\n\n  "))
+  expect ends_the_step("<!--{gaps[0]}step{gaps[1]}:{gaps[2]}two{gaps[3]}-->")
+}
