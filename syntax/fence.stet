@@ -25,7 +25,20 @@ pub fn Fence.is_closed_by(self, line: Str) -> Bool {
   marks = line.trim()
   marks.starts_with(@marks)
     and marks.bytes.all(mark => mark == marks[0])
-    and width_of(indent_of(line)) <= width_of(@margin) + max_closing_indent
+    and @is_level_with(indent_of(line))
+}
+
+// Whether the line seems to begin a block whose closing fence would close this one too. A block
+// that's meant to be inside another has a shorter fence, or is indented further.
+pub fn Fence.is_interrupted_by(self, line: Str) -> Bool {
+  line.contains(@marks)
+    and parse_fence(line) is some(next)
+    and next.marks.starts_with(@marks)
+    and @is_level_with(next.margin)
+}
+
+fn Fence.is_level_with(self, indent: Str) -> Bool {
+  width_of(indent) <= width_of(@margin) + max_closing_indent
 }
 
 pub fn Fence.without_margin(self, line: Str) -> Str {

@@ -27,6 +27,7 @@ pub fn read_entries(document: Document) -> List<Entry> fails InvalidDocument {
       if ends_with_header(reader.lines[at]) { fail reader.invalid(at, :misplaced_header) }
       end = reader.find_closing(fence, at)
       if reader.read_block(fence, at + 1, end) is some(piece) { entries.push(:piece(piece)) }
+      reader.check_closing(fence, at, end)
       at = end + 1
     } else {
       if reader.read_prose(at) is some(name) { entries.push(:step(name, reader.place(at))) }
@@ -56,6 +57,14 @@ fn Reader.find_closing(self, fence: Fence, opening: Int) -> Int {
   }
 
   fail @invalid(opening, :unclosed_block)
+}
+
+// A block that has lost its closing fence runs on to a later block's, and swallows the chunks and
+// markers on its way.
+fn Reader.check_closing(self, fence: Fence, opening: Int, end: Int) {
+  if @lines[opening + 1..end].any(line => fence.is_interrupted_by(line)) {
+    fail @invalid(opening, :unclosed_block)
+  }
 }
 
 // Reads the lines between two fences. A block with no header is only an illustration.

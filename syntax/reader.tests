@@ -64,6 +64,21 @@ test "a forgotten fence doesn't swallow the next chunk" {
   expect refusal("```\n{first}\nProse\n```c\n<<b>>=\nx\n```") == (5, :misplaced_header)
 }
 
+test "nor does one that's forgotten after a block of Markdown" {
+  chunk = each("```c\n<<a>>=\nx\n```", "````c\n<<a>>=\nx\n````", "- ```c\n  <<a>>=\n  x\n  ```")
+  expect refusal("Prose\n```markdown\n# Title\n\n{chunk}") == (2, :unclosed_block)
+}
+
+test "a forgotten fence doesn't swallow a marker, or put prose into a chunk" {
+  first = each("<<a>>=", "make")
+  expect refusal("```\n{first}\n<!-- step: two -->\n```sh\nmake\n```") == (1, :unclosed_block)
+}
+
+test "a block can hold a whole block that's indented, or that has other marks" {
+  inner = each("    ```c\n    <<a>>=\n    ```", "~~~c\n<<a>>=\n~~~")
+  expect read_text("```markdown\n{inner}\n```").is_empty()
+}
+
 test "a block whose header is mistyped isn't taken for an illustration" {
   line = each("<<a>>= x", "<<a>> += y", "<<a>> = y", "<<a>>+ =", "<<a>>+", "<<a>+=", "<a>>=")
   expect refusal("```{each("", "md")}\n{line}\n```") == (2, :malformed_header)

@@ -1,5 +1,5 @@
 // Makes every slip of one key in the notation. None may lose code without a word.
-import tangle { Document }
+import tangle { Document, InvalidDocument }
 
 const keys: Str = "<>+:=-!,.;_ \tx1é\u{a0}—"
 
@@ -57,4 +57,26 @@ test "no slip in a marker puts its blocks into the step before" {
 test "nor does breaking a marker into lines" {
   gaps = List.filled_by(4, _ => copy each(" ", "\n", "\n\n  "))
   expect ends_the_step("<!--{gaps[0]}step{gaps[1]}:{gaps[2]}two{gaps[3]}-->")
+}
+
+table Block    | text: Str {
+  chunk        | "```c\n<<a>>+=\nx\n```"
+  bare_chunk   | "```\n<<a>>+=\nx\n```"
+  tilde_chunk  | "~~~c\n<<a>>+=\nx\n~~~"
+  listed_chunk | "10. ```c\n    <<a>>+=\n    x\n    ```"
+  shell        | "```sh\nmake\n```"
+  bare         | "```\nmake\n```"
+  markdown     | "```markdown\n# Title\n```"
+  notation     | "````markdown\n```c\n<<a>>+=\nx\n```\n````"
+}
+
+test "a document is refused if any of its blocks has lost its closing fence" {
+  set_time_limit(120s)
+  start = "```\n<<a>>=\n```\n"
+  block = each(Block.all).text
+  rest = "\n<!-- step: two -->\n{each(Block.all).text}\n{each(Block.all).text}\n"
+  expect tangle.parse([Document { name: "a.md", text: start + block + rest }]) succeeds
+
+  text = start + block.cut_last('\n').0 + rest
+  expect tangle.parse([Document { name: "a.md", text }]) fails InvalidDocument { .. }
 }
