@@ -1,17 +1,33 @@
 // Compares the package with a slow, plain model, on random books. The model never reads Markdown:
 // it works from the blocks that the documents were written from.
 import random
-import tangle { Circle, Document, Place, Undefined, Version }
+import tangle { Circle, Document, InvalidDocument, Place, Undefined, Version }
 
 data Line { indent: Text, text: Text, is_reference: Bool, place: Place }
 data Block { name: Text, operator: Text, step: Int, lines: List<Line> }
 
 // Step 0 is what comes before the first marker.
-data Sample { documents: List<Document>, blocks: List<Block> = [], last_step: Int = 0 }
+data Sample {
+  documents: List<Document>,
+  blocks: List<Block> = [],
+  last_step: Int = 0,
+  mistakes: List<Mistake> = [],
+}
+
+// What might have been typed in place of one line.
+data Mistake { place: Place, text: Text }
 
 const names: List<Text> = ["file: f", "file: g", "a", "b", "c d", "é"]
 const indents: List<Text> = ["", "", " ", "    ", "\t", " \t"]
 const code: List<Text> = ["", "x", "y = 1 ", "ü", "a << b >> c", "f(<<a>>)", "<!-- step: 1 -->"]
+
+const prose: List<Text> = [
+  "Prose about <<a>>.",
+  "<!--\nstep through this\n-->",
+  "```sh\nmake\n<<a>>\n```",
+  "```markdown\n# Title\n```",
+  "`````markdown\n<!-- step: 1 -->\n```c\n<<a>>=\n```\n`````",
+]
 
 fn pick(edit rng: random.Rng, choices: [Text]) -> Text { choices[rng.below(choices.size)] }
 
@@ -21,11 +37,30 @@ fn Sample.write(edit self, line: Str) -> Place {
   Place { document: document.name, line: document.text.count("\n") }
 }
 
+fn Sample.write_prose(edit self, text: Str) {
+  for at, line in text.lines() {
+    place = @write(line)
+    is_closing = text.starts_with("```") and at == text.count("\n")
+    if is_closing { @mistakes.push(Mistake { place, text: "" }) }
+  }
+}
+
+fn Sample.write_marker(edit self) {
+  @last_step += 1
+  place = @write("<!-- step: {@last_step} -->")
+  for text in ["<!-- step : N -->", "<!--- step: N --->", "<!--\nstep: N\n-->", "<!-- step N -->"] {
+    @mistakes.push(Mistake { place, text: text.replace("N", "{@last_step}") })
+  }
+}
+
 fn Sample.write_block(edit self, edit rng: random.Rng, number: Int, operator: Str) {
   margin = pick(edit rng, ["", "  "])
   fence = pick(edit rng, ["```", "~~~~"])
   _ = @write("{margin}{fence}c")
-  _ = @write("{margin}<<{names[number]}>>{operator}")
+  header = @write("{margin}<<{names[number]}>>{operator}")
+  for ending in [">> {operator} y", ">>+ =", ">>+", ">{operator}", ">>={operator}"] {
+    @mistakes.push(Mistake { place: header, text: "{margin}<<{names[number]}{ending}" })
+  }
 
   var lines = List<Line>()
   for _ in 0..rng.below(4) {
@@ -38,7 +73,8 @@ fn Sample.write_block(edit self, edit rng: random.Rng, number: Int, operator: St
     lines.push(Line { indent, text, is_reference, place })
   }
 
-  _ = @write("{margin}{fence}")
+  closing = @write("{margin}{fence}")
+  @mistakes.push(Mistake { place: closing, text: "" })
   @blocks.push(Block { name: names[number], operator, step: @last_step, lines })
 }
 
@@ -48,11 +84,8 @@ fn random_sample(seed: Int) -> Sample {
   for n in 1..rng.below(30) {
     match rng.below(8) {
       0 => sample.documents.push(Document { name: "{n}.md", text: "" })
-      1 => _ = sample.write("Prose about <<a>>.")
-      2 => {
-        sample.last_step += 1
-        _ = sample.write("<!-- step: {sample.last_step} -->")
-      }
+      1 => sample.write_prose(pick(edit rng, prose))
+      2 => sample.write_marker()
       else => {
         number = rng.below(names.size)
         if sample.blocks.any(block => block.name == names[number]) {
@@ -174,4 +207,32 @@ test "every version of a random book agrees with the model" {
 
   // The books have to be varied for this test to mean much.
   for outcome in Outcome.all { expect outcomes.count(each => each == outcome) >= 100 }
+}
+
+fn with_mistake(document: Document, mistake: Mistake) -> Document {
+  if document.name != mistake.place.document { return document }
+  var lines = document.text.lines()
+  lines[mistake.place.line - 1] = mistake.text
+  Document { name: document.name, text: lines.join("\n") }
+}
+
+test "a random book is refused if any header or marker is mistyped, or a closing fence is lost" {
+  set_time_limit(120s)
+  for seed in 0..100 {
+    sample = random_sample(seed)
+    for mistake in sample.mistakes {
+      documents = sample.documents.map(document => with_mistake(document, mistake))
+      if mistake.text.is_empty() {
+        expect tangle.parse(documents) fails InvalidDocument { .. }
+      } else {
+        reason: tangle.Reason = if mistake.text.starts_with("<!") {
+          :malformed_step
+        } else {
+          :malformed_header
+        }
+
+        expect tangle.parse(documents) fails InvalidDocument { place: mistake.place, reason }
+      }
+    }
+  }
 }
