@@ -20,12 +20,35 @@ type Reader { name: Str, lines: List<Str> }
 const quote_marks = ascii_set("> \t")
 
 pub fn read_entries(document: Document) -> List<Entry> fails InvalidDocument {
+  spec lines = document.text.lines()
+
+  // Nothing that looks like a chunk or a step is passed over, unless the document is refused.
+  claim if succeeds { misses_nothing(result, lines, lines.size) }
+  claim if succeeds {
+    opening_before(lines, lines.size) is none and is_uninterrupted(lines, lines.size)
+  }
+
+  // Each entry says what the document does at its place, and they're in the document's order.
+  claim if succeeds {
+    every entry in result { is_as_written(entry, document.name, lines) }
+  }
+
+  claim if succeeds { are_in_order(result) }
+
   reader = Reader { name: document.name, lines: document.text.lines() }
   var entries = List<Entry>(), at = 0
   while at < reader.lines.size {
+    invariant 0 <= at <= lines.size and opening_before(lines, at) is none
+    invariant misses_nothing(entries, lines, at)
+    invariant is_uninterrupted(lines, at)
+    invariant every entry in entries { is_as_written(entry, document.name, lines) }
+    invariant every entry in entries { line_of(entry) <= at }
+    invariant are_in_order(entries)
+
     if parse_fence(reader.lines[at]) is some(fence) {
       if ends_with_header(reader.lines[at]) { fail reader.invalid(at, :misplaced_header) }
       end = reader.find_closing(fence, at)
+      proof block_lasts(lines, fence, at, end)
       if reader.read_block(fence, at + 1, end) is some(piece) { entries.push(:piece(piece)) }
       reader.check_closing(fence, at, end)
       at = end + 1
@@ -40,6 +63,11 @@ pub fn read_entries(document: Document) -> List<Entry> fails InvalidDocument {
 
 // Returns the name of the step that this line begins, if any.
 fn Reader.read_prose(self, at: Int) -> Text? {
+  claim if succeeds { result == parse_marker(@lines[at]) }
+  claim if succeeds and result is none {
+    not is_meant_as_marker(@lines, at) and not is_stray_header(@lines[at])
+  }
+
   line = @lines[at]
   if parse_marker(line) is some(name) { return name }
 
@@ -51,7 +79,9 @@ fn Reader.read_prose(self, at: Int) -> Text? {
 }
 
 // Markdown would end the block with the document, but that would put prose into the code.
-fn Reader.find_closing(self, fence: Fence, opening: Int) -> Int {
+fn Reader.find_closing(self, fence: Fence, opening: Size) -> Int {
+  claim if succeeds { ends_at(@lines, fence, opening, result) }
+
   for at in opening + 1..@lines.size {
     if fence.is_closed_by(@lines[at]) { return at }
   }
@@ -68,7 +98,21 @@ fn Reader.check_closing(self, fence: Fence, opening: Int, end: Int) {
 }
 
 // Reads the lines between two fences. A block with no header is only an illustration.
-fn Reader.read_block(self, fence: Fence, start: Int, end: Int) -> Piece? {
+fn Reader.read_block(self, fence: Fence, start: Size, end: Size) -> Piece? {
+  claim if succeeds {
+    every at in start..end {
+      if is_meant_as_header(@lines, fence, start, at) {
+        result is some(piece) and piece.place.line == at + 1
+      }
+    }
+  }
+
+  claim if succeeds and result is some(piece) {
+    start < piece.place.line
+      and piece.place.line + piece.lines.size == end
+      and has_lines_of_block(piece, @name, @lines, fence)
+  }
+
   first = start + try @lines[start..end].find_where(line => not line.is_blank())
   header = parse_header(@lines[first]) else {
     @check_illustration(fence, first, end)
@@ -81,12 +125,18 @@ fn Reader.read_block(self, fence: Fence, start: Int, end: Int) -> Piece? {
 
   var lines = List<Line>()
   for at in first + 1..end {
+    invariant lines.size == at - first - 1
+    invariant every i, line in lines { is_line_at(line, @name, @lines, fence, first + 1 + i) }
+    invariant every i in first + 1..at { parse_header(@lines[i]) is none }
+
     @refuse_header(at, @lines[at])
-    lines.push(Line { place: @place(at), content: parse_content(fence.without_margin(@lines[at])) })
+    lines.push(Line { place: @place(at), content: content_of(fence, @lines[at]) })
   }
 
   Piece { name: header.name, operator: header.operator, place: @place(first), lines }
 }
+
+fn content_of(fence: Fence, line: Str) -> Content { parse_content(fence.without_margin(line)) }
 
 fn Reader.check_illustration(self, fence: Fence, first: Int, end: Int) {
   line = @lines[first]
@@ -111,4 +161,133 @@ fn Reader.place(self, at: Int) -> Place { Place { document: @name, line: at + 1 
 
 fn Reader.invalid(self, at: Int, reason: Reason) -> InvalidDocument {
   InvalidDocument { place: @place(at), reason }
+}
+
+// The claims above are written in terms of these definitions, which are never compiled. Positions
+// in `lines` count from 0, and a place's line counts from 1.
+
+// Returns the position of the fence whose block is still open when the line `at` begins.
+spec fn opening_before(lines: [Str], at: Int) -> Int? {
+  claim if result is some(opening) { 0 <= opening < at <= lines.size }
+
+  if not (0 < at <= lines.size) { return none }
+  opening = opening_before(lines, at - 1) else {
+    return if parse_fence(lines[at - 1]) is none { none } else { at - 1 }
+  }
+
+  if parse_fence(lines[opening]) is some(fence) and fence.is_closed_by(lines[at - 1]) {
+    none
+  } else {
+    opening
+  }
+}
+
+spec fn ends_at(lines: [Str], fence: Fence, opening: Int, end: Int) -> Bool {
+  0 <= opening < end < lines.size
+    and fence.is_closed_by(lines[end])
+    and every at in opening + 1..end { not fence.is_closed_by(lines[at]) }
+}
+
+spec fn is_prose(lines: [Str], at: Int) -> Bool {
+  0 <= at < lines.size and opening_before(lines, at) is none and parse_fence(lines[at]) is none
+}
+
+// Returns the opening fence and its position, if the line is between two fences.
+spec fn block_around(lines: [Str], at: Int) -> (Fence, Int)? {
+  opening = try opening_before(lines, at)
+  fence = try parse_fence(lines[opening])
+  if at < lines.size and not fence.is_closed_by(lines[at]) { (fence, opening) } else { none }
+}
+
+spec fn misses_nothing(entries: [Entry], lines: [Str], count: Int) -> Bool {
+  every at in 0..count {
+    if needs_entry(lines, at) {
+      any entry in entries { line_of(entry) == at + 1 }
+    }
+  }
+}
+
+spec fn needs_entry(lines: [Str], at: Int) -> Bool {
+  if block_around(lines, at) is some((fence, opening)) {
+    is_meant_as_header(lines, fence, opening + 1, at)
+  } else {
+    is_prose(lines, at) and (is_meant_as_marker(lines, at) or is_stray_header(lines[at]))
+  }
+}
+
+spec fn is_meant_as_marker(lines: [Str], at: Int) -> Bool {
+  0 <= at < lines.size and (parse_marker(lines[at]) is not none or resembles_marker_at(lines, at))
+}
+
+spec fn is_stray_header(line: Str) -> Bool {
+  parse_header(line.trim_start_chars(quote_marks)) is not none
+}
+
+// A block's first line only has to resemble a header. Later ones don't count in a block of
+// Markdown.
+spec fn is_meant_as_header(lines: [Str], fence: Fence, start: Int, at: Int) -> Bool {
+  if not (0 <= start <= at < lines.size) or lines[at].is_blank() { return false }
+  is_header = parse_header(lines[at]) is not none
+  if every earlier in start..at { lines[earlier].is_blank() } {
+    is_header or resembles_header(lines[at])
+  } else {
+    is_header and fence.language != "markdown" and fence.language != "md"
+  }
+}
+
+// No block runs on past the start of another.
+spec fn is_uninterrupted(lines: [Str], count: Int) -> Bool {
+  every at in 0..count {
+    if block_around(lines, at) is some((fence, _)) { not fence.is_interrupted_by(lines[at]) }
+  }
+}
+
+spec fn is_as_written(entry: Entry, document: Str, lines: [Str]) -> Bool {
+  at = line_of(entry) - 1
+  match entry {
+    :step(name, place) =>
+      place.document == document and is_prose(lines, at) and parse_marker(lines[at]) == name
+    :piece(piece) => block_around(lines, at) is some((fence, opening))
+      and ends_at(lines, fence, opening, at + 1 + piece.lines.size)
+      and has_lines_of_block(piece, document, lines, fence)
+  }
+}
+
+// The piece has the name and the operator of the header at its place, and the lines that follow it.
+spec fn has_lines_of_block(piece: Piece, document: Str, lines: [Str], fence: Fence) -> Bool {
+  piece.place.document == document
+    and 0 < piece.place.line <= lines.size
+    and parse_header(lines[piece.place.line - 1]) is some(header)
+    and header.name == piece.name
+    and header.operator == piece.operator
+    and every i, line in piece.lines {
+      is_line_at(line, document, lines, fence, piece.place.line + i)
+    }
+}
+
+spec fn is_line_at(line: Line, document: Str, lines: [Str], fence: Fence, at: Int) -> Bool {
+  0 <= at < lines.size
+    and line.place.document == document
+    and line.place.line == at + 1
+    and line.content == content_of(fence, lines[at])
+}
+
+spec fn are_in_order(entries: [Entry]) -> Bool {
+  every j in 0..entries.size {
+    every i in 0..j { line_of(entries[i]) < line_of(entries[j]) }
+  }
+}
+
+spec fn line_of(entry: Entry) -> Int {
+  match entry {
+    :piece(piece) => piece.place.line
+    :step(_, place) => place.line
+  }
+}
+
+proof fn block_lasts(lines: [Str], fence: Fence, opening: Int, end: Int) {
+  require ends_at(lines, fence, opening, end)
+  require opening_before(lines, opening) is none and parse_fence(lines[opening]) == fence
+  claim every at in opening + 1..=end { opening_before(lines, at) == opening }
+  claim opening_before(lines, end + 1) is none
 }
