@@ -1,5 +1,5 @@
 // Recognizes the fences around a Markdown code block.
-import ./notation { indent_of }
+import ./notation { indent_of, is_all_blanks }
 
 // As in CommonMark. A fence that's indented further than this is part of the block's code.
 const max_closing_indent = 3
@@ -9,6 +9,7 @@ pub type Fence {
   marks: Text,
   pub readonly language: Text,
 }
+  claim is_all_blanks(@margin)
 
 pub fn parse_fence(line: Str) -> Fence? {
   margin = margin_of(line)
@@ -44,11 +45,17 @@ fn Fence.is_level_with(self, indent: Str) -> Bool {
 pub fn Fence.without_margin(self, line: Str) -> Str {
   from line
 
+  // Only blanks are removed, and no more than the margin has.
+  claim line.ends_with(result) and is_all_blanks(line.bytes[..line.size - result.size])
+  claim line.size - result.size <= @margin.size
+
   line[line.common_prefix(@margin).size..]
 }
 
 // A fence can follow the marker of a list item, which counts as so many spaces.
 fn margin_of(line: Str) -> Text {
+  claim is_all_blanks(result)
+
   var margin: Text = indent_of(line)
   for word in line.words() {
     if not is_list_marker(word) { break }

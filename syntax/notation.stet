@@ -69,6 +69,12 @@ pub fn ends_with_header(line: Str) -> Bool {
 }
 
 pub fn parse_content(line: Str) -> Content {
+  // A reference has all the blanks before its brackets, and code loses at most an escaping @.
+  claim match result {
+    :reference(indent, _) => is_all_blanks(indent) and line.starts_with(indent + "<<")
+    :code(text) => text == line or is_unescaped(text, line, indent_of(line).size)
+  }
+
   indent = indent_of(line)
   rest = line[indent.size..]
   if parse_name(rest.trim_end()) is some(name) { return :reference(indent, name) }
@@ -98,3 +104,13 @@ fn parse_name(text: Str) -> Text? {
 }
 
 pub fn single_spaced(text: Str) -> Text { text.words().list().join(" ") }
+
+// The claims above are written in terms of these definitions, which are never compiled.
+
+pub spec fn is_all_blanks(text: [u8]) -> Bool {
+  every byte in text { byte == ' ' or byte == '\t' }
+}
+
+spec fn is_unescaped(text: [u8], line: [u8], at: Int) -> Bool {
+  line.get(at) == '@' and text == line[..at] + line[at + 1..]
+}
