@@ -8,7 +8,9 @@
 pub module
 
 import system
-import ./assembly/history { History, read_history }
+import ./assembly/history {
+  History, entries_in, marker_of, pieces_in, pieces_in_step, read_history,
+}
 import ./assembly/linking { Linker }
 import ./assembly/outline { Outline, list_references }
 import ./syntax/document
@@ -57,19 +59,31 @@ TooLarge is Shown {
 
 // Reads the documents as one book, in the order given.
 pub fn parse(documents: [Document]) -> Book fails InvalidDocument {
+  claim if succeeds { result.history.entries == entries_in(documents) }
+
   Book { history: read_history(documents) }
 }
 
 // Returns the version that has everything in the book.
-pub fn Book.latest(self) -> Version fails Circle { Version { outline: Outline(@history.pieces) } }
+pub fn Book.latest(self) -> Version fails Circle {
+  spec pieces = pieces_in(@history.entries)
+
+  claim if succeeds { result.outline.pieces == pieces }
+
+  Version { outline: Outline(@history.pieces) }
+}
 
 // Returns the names of the book's steps, in order.
 pub fn Book.steps(self) -> List<Text> { @history.steps.keys() }
 
 // Returns the version that a reader has at the end of a step.
 pub fn Book.at_step(self, name: Str) -> Version fails UnknownStep | Circle {
-  pieces = @history.pieces_through(name) else fail UnknownStep { name }
-  Version { outline: Outline(pieces) }
+  spec pieces = pieces_in_step(@history.entries, name)
+
+  claim (fails UnknownStep { .. }) == (marker_of(@history.entries, name) is none)
+  claim if succeeds { result.outline.pieces == pieces }
+
+  Version { outline: Outline(@history.pieces_through(name) else fail UnknownStep { name }) }
 }
 
 // Returns every reference to a chunk that this version doesn't define.

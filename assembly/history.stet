@@ -1,9 +1,18 @@
 // All that the documents say about chunks, in the order that they say it.
 import ../syntax/document { Document, InvalidDocument, Place }
-import ../syntax/reader { Piece, read_entries }
+import ../syntax/reader { Entry, Piece, read_entries }
 
-pub type History { pub readonly pieces: List<Piece>, pub readonly steps: Map<Text, Step> }
+pub type History {
+  pub readonly pieces: List<Piece>,
+  pub readonly steps: Map<Text, Step>,
+  pub readonly entries: ProofOnly<List<Entry>> = proof_only([]),  // All that was read, in order.
+}
   claim every _, step in @steps { step.first_piece <= @pieces.size }
+  claim @pieces == pieces_in(@entries)
+  claim every entry in @entries {
+    if entry is :step(name, _) { @steps.has(name) }
+  }
+  claim every at in 0..@steps.size { ends_as_marked(@steps, at, @entries) }
 
 // A step lasts until the next one begins, even in another document.
 pub data Step { place: Place, first_piece: Size }
@@ -15,11 +24,22 @@ type Names {
 }
 
 pub fn read_history(documents: [Document]) -> History fails InvalidDocument {
+  claim if succeeds { result.entries == entries_in(documents) }
+  claim if succeeds {
+    every document in documents { read_entries(document) succeeds }
+  }
+
   check_document_names(documents)
 
   var history = History { pieces: [], steps: Map() }, names = Names {}
-  for document in documents {
-    for entry in take read_entries(document) {
+  for done, document in documents {
+    invariant history.entries == entries_in(documents[..done])
+
+    entries = read_entries(document)
+    spec all = entries
+    for at, entry in take entries {
+      invariant history.entries == entries_in(documents[..done]) + all[..at]
+
       match take entry {
         :piece(piece) => {
           names.record(piece)
@@ -39,18 +59,21 @@ pub fn read_history(documents: [Document]) -> History fails InvalidDocument {
 
 fn History.add_piece(edit self, take piece: Piece) {
   claim @pieces == old @pieces + [old piece] and identical(@steps, old @steps)
+  claim @entries == old @entries + [Entry.piece(old piece)]
 
   // A piece never gets into a step that has ended.
   claim every step: Text {
     if @has_ended(step) { @pieces_through(step) == (old self).pieces_through(step) }
   }
 
+  @entries = proof_only(@entries + [Entry.piece(piece)])
   @pieces.push(piece)
 }
 
 fn History.begin_step(edit self, name: Str, place: Place) {
   claim @pieces == old @pieces and fails == (old @steps).has(name)
   claim if succeeds { @steps.has(name) and not @has_ended(name) }
+  claim if succeeds { @entries == old @entries + [Entry.step(name, place)] }
 
   // Every earlier step has then ended, and keeps just the pieces that it had.
   claim if succeeds {
@@ -64,6 +87,7 @@ fn History.begin_step(edit self, name: Str, place: Place) {
   }
 
   @steps[name] = Step { place, first_piece: @pieces.size }
+  @entries = proof_only(@entries + [Entry.step(name, place)])
 }
 
 // Returns the pieces that had been written by the end of a step, or none if there's no such step.
@@ -72,6 +96,8 @@ pub fn History.pieces_through(self, step: Str) -> [Piece]? {
 
   claim (result is not none) == @steps.has(step)
   claim if result is some(pieces) and not @has_ended(step) { pieces == @pieces }
+  claim (result is none) == (marker_of(@entries, step) is none)
+  claim if result is some(pieces) { pieces == pieces_in_step(@entries, step) }
 
   next = 1 + try @steps.position(step)
   if next < @steps.size { @pieces[..@steps.value_at(next).first_piece] } else { @pieces[..] }
@@ -144,6 +170,40 @@ pub fn gather(pieces: [Piece]) -> Map<Text, List<Int>> {
 }
 
 // The claims above are written in terms of these definitions, which are never compiled.
+
+pub spec fn entries_in(documents: [Document]) -> [Entry] {
+  last = documents.last() else return []
+  entries_in(documents[..documents.size - 1]) + (read_entries(last) catch _ { [] })
+}
+
+pub spec fn pieces_in(entries: [Entry]) -> [Piece] {
+  entries.flat_map(entry => if entry is :piece(piece) { [piece] } else { [] })
+}
+
+// The pieces that come before the marker that follows the step's own.
+pub spec fn pieces_in_step(entries: [Entry], step: Str) -> [Piece] {
+  pieces_in(entries[..marker_after(entries, step) else entries.size])
+}
+
+pub spec fn marker_of(entries: [Entry], step: Str) -> Int? {
+  entries.find_where(entry => entry is :step(name, _) and name == step)
+}
+
+spec fn marker_after(entries: [Entry], step: Str) -> Int? {
+  start = 1 + try marker_of(entries, step)
+  start + try entries[start..].find_where(entry => entry is :step(_, _))
+}
+
+spec fn ends_as_marked(steps: Map<Text, Step>, at: Int, entries: [Entry]) -> Bool {
+  require 0 <= at < steps.size
+
+  name = steps.key_at(at)
+  marker_of(entries, name) is not none and match marker_after(entries, name) {
+    some(end) =>
+      at + 1 < steps.size and steps.value_at(at + 1).first_piece == pieces_in(entries[..end]).size
+    none => at + 1 == steps.size
+  }
+}
 
 spec fn History.has_ended(self, step: Str) -> Bool {
   @steps.position(step) is some(at) and at + 1 < @steps.size

@@ -34,9 +34,12 @@ pub type Outline {
   pub readonly chunks: Map<Text, Chunk>,
   pub readonly innermost_first: List<u32>,  // Each chunk comes after all that it includes.
   is_used: List<Bool>,
+  pub readonly pieces: ProofOnly<List<Piece>>,  // What the chunks were made from.
 }
 
 pub fn Outline.new(pieces: [Piece]) -> Outline fails Circle {
+  claim if succeeds { result.pieces == pieces }
+
   var chunks = Map<Text, Chunk>()
   for name, positions in gather(pieces) {
     lines = positions.flat_map(at => pieces[at].lines)
@@ -51,7 +54,7 @@ pub fn Outline.new(pieces: [Piece]) -> Outline fails Circle {
 
   innermost_first = includes.reverse_toposort() catch cycle { fail circle_of(chunks, cycle.nodes) }
   is_used = includes.descendants(chunks.map((name, _) => path_in(name) is not none))
-  Outline { chunks, innermost_first, is_used }
+  Outline { chunks, innermost_first, is_used, pieces: proof_only(pieces) }
 }
 
 pub fn Outline.unused(self) -> List<Unused> {
