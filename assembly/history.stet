@@ -1,6 +1,7 @@
 // All that the documents say about chunks, in the order that they say it.
 import ../syntax/document { Document, InvalidDocument, Place }
-import ../syntax/reader { Entry, Piece, read_entries }
+import ../syntax/reader { Entry, Line, Piece, read_entries }
+import ./meaning { is_defined, lines_of }
 
 pub type History {
   pub readonly pieces: List<Piece>,
@@ -152,11 +153,20 @@ pub fn gather(pieces: [Piece]) -> Map<Text, List<Int>> {
     has_only_in_force(positions, name, pieces, pieces.size) and is_in_order(positions, pieces)
   }
 
+  claim result.size <= pieces.size and every name, _ in result { is_defined(pieces, name) }
+  claim every piece in pieces { result.has(piece.name) }
+  claim every name, positions in result { lines_at(pieces, positions) == lines_of(pieces, name) }
+
   var chunks = Map<Text, List<Int>>()
   for at, piece in pieces {
     invariant has_all_in_force(chunks, pieces, at)
     invariant every name, positions in chunks { has_only_in_force(positions, name, pieces, at) }
     invariant every _, positions in chunks { is_in_order(positions, pieces) }
+    invariant chunks.size <= at and every name, _ in chunks { is_defined(pieces, name) }
+    invariant every earlier in pieces[..at] { chunks.has(earlier.name) }
+    invariant every name, positions in chunks {
+      lines_at(pieces, positions) == lines_of(pieces[..at], name)
+    }
 
     edit positions = chunks.get_or_insert(piece.name, [])
     match piece.operator {
@@ -207,6 +217,10 @@ spec fn ends_as_marked(steps: Map<Text, Step>, at: Int, entries: [Entry]) -> Boo
 
 spec fn History.has_ended(self, step: Str) -> Bool {
   @steps.position(step) is some(at) and at + 1 < @steps.size
+}
+
+pub spec fn lines_at(pieces: [Piece], positions: [Int]) -> [Line] {
+  positions.flat_map(at => if 0 <= at < pieces.size { pieces[at].lines } else { [] })
 }
 
 // Whether a piece is among the first `count`, and none of those replaces it.

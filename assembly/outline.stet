@@ -3,7 +3,8 @@ import graph { Graph }
 import ../syntax/document { Place }
 import ../syntax/reader { Line, Piece }
 import ../syntax/roots { path_in }
-import ./history { gather }
+import ./history { gather, lines_at }
+import ./meaning { is_defined, lines_of }
 
 // Its place is the header of its definition, or of its latest replacement.
 pub data Chunk { place: Place, lines: List<Line> }
@@ -36,16 +37,12 @@ pub type Outline {
   is_used: List<Bool>,
   pub readonly pieces: ProofOnly<List<Piece>>,  // What the chunks were made from.
 }
+  claim are_chunks_of(@chunks, @pieces)
 
 pub fn Outline.new(pieces: [Piece]) -> Outline fails Circle {
   claim if succeeds { result.pieces == pieces }
 
-  var chunks = Map<Text, Chunk>()
-  for name, positions in gather(pieces) {
-    lines = positions.flat_map(at => pieces[at].lines)
-    chunks[name] = Chunk { place: pieces[positions[0]].place, lines }
-  }
-
+  chunks = chunks_in(pieces)
   includes = Graph.filled_by(chunks.size, (edit edges, number) => {
     for reference in references_in(chunks, number) {
       if chunks.position(reference.name) is some(target) { edges.add(target) }
@@ -55,6 +52,27 @@ pub fn Outline.new(pieces: [Piece]) -> Outline fails Circle {
   innermost_first = includes.reverse_toposort() catch cycle { fail circle_of(chunks, cycle.nodes) }
   is_used = includes.descendants(chunks.map((name, _) => path_in(name) is not none))
   Outline { chunks, innermost_first, is_used, pieces: proof_only(pieces) }
+}
+
+fn chunks_in(pieces: [Piece]) -> Map<Text, Chunk> {
+  claim are_chunks_of(result, pieces)
+
+  gathered = gather(pieces)
+  var chunks = Map<Text, Chunk>()
+  for name, positions in gathered {
+    // These only make the proof quicker.
+    invariant chunks.size + _rest.size() <= gathered.size
+    invariant every done, _ in gathered { _rest.has(done) or chunks.has(done) }
+    invariant every done, chunk in chunks {
+      is_defined(pieces, done) and chunk.lines == lines_of(pieces, done)
+    }
+
+    lines = positions.flat_map(at => pieces[at].lines)
+    prove lines == lines_at(pieces, positions)
+    chunks[name] = Chunk { place: pieces[positions[0]].place, lines }
+  }
+
+  chunks
 }
 
 pub fn Outline.unused(self) -> List<Unused> {
@@ -100,4 +118,14 @@ fn circle_of(chunks: Map<Text, Chunk>, cycle: [u32]) -> Circle {
   }
 
   Circle { references }
+}
+
+// The claims above are written in terms of these definitions, which are never compiled.
+
+pub spec fn are_chunks_of(chunks: Map<Text, Chunk>, pieces: [Piece]) -> Bool {
+  chunks.size <= pieces.size
+    and (every piece in pieces { chunks.has(piece.name) })
+    and every name, chunk in chunks {
+      is_defined(pieces, name) and chunk.lines == lines_of(pieces, name)
+    }
 }
