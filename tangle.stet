@@ -8,11 +8,13 @@
 pub module
 
 import system
+import ./assembly/chunk { list_references }
 import ./assembly/history {
   History, entries_in, marker_of, pieces_in, pieces_in_step, read_history,
 }
 import ./assembly/linking { Linker }
-import ./assembly/outline { Outline, list_references }
+import ./assembly/meaning { has_circle, is_circle }
+import ./assembly/outline { Outline }
 import ./syntax/document
 import ./syntax/roots { path_in }
 
@@ -20,8 +22,8 @@ pub type Document = document.Document
 pub type Place = document.Place
 pub type InvalidDocument = document.InvalidDocument
 pub type Reason = document.Reason
-pub type Reference = outline.Reference
-pub type Circle = outline.Circle
+pub type Reference = chunk.Reference
+pub type Circle = chunk.Circle
 pub type Unused = outline.Unused
 pub type FilePath = roots.FilePath
 
@@ -69,6 +71,8 @@ pub fn Book.latest(self) -> Version fails Circle {
   spec pieces = pieces_in(@history.entries)
 
   claim if succeeds { result.outline.pieces == pieces }
+  claim fails == has_circle(pieces)
+  claim if fails circle { is_circle(circle.references, pieces) }
 
   Version { outline: Outline(@history.pieces) }
 }
@@ -79,9 +83,12 @@ pub fn Book.steps(self) -> List<Text> { @history.steps.keys() }
 // Returns the version that a reader has at the end of a step.
 pub fn Book.at_step(self, name: Str) -> Version fails UnknownStep | Circle {
   spec pieces = pieces_in_step(@history.entries, name)
+  spec is_known = marker_of(@history.entries, name) is not none
 
-  claim (fails UnknownStep { .. }) == (marker_of(@history.entries, name) is none)
   claim if succeeds { result.outline.pieces == pieces }
+  claim (fails UnknownStep { .. }) == not is_known
+  claim (fails Circle { .. }) == (is_known and has_circle(pieces))
+  claim if fails Circle { references } { is_circle(references, pieces) }
 
   Version { outline: Outline(@history.pieces_through(name) else fail UnknownStep { name }) }
 }

@@ -1,6 +1,7 @@
 // What some pieces mean, by their names alone. The claims about a version are written in terms of
 // these definitions, which are never compiled, and share nothing with the code that they judge.
 import ../syntax/reader { Line, Piece }
+import ./chunk { Circle, Reference }
 
 pub spec fn is_defined(pieces: [Piece], name: Text) -> Bool {
   any piece in pieces { piece.name == name }
@@ -17,5 +18,42 @@ pub spec fn lines_of(pieces: [Piece], name: Text) -> [Line] {
     :define => last.lines + earlier
     :add => earlier + last.lines
     :replace => last.lines
+  }
+}
+
+// Whether a reference is really written in its parent, at its place, and hasn't been replaced.
+pub spec fn is_real(reference: Reference, pieces: [Piece]) -> Bool {
+  any line in lines_of(pieces, reference.parent) { is_made_by(reference, line) }
+}
+
+pub spec fn is_made_by(reference: Reference, line: Line) -> Bool {
+  line.place == reference.place and line.content is :reference(_, name) and name == reference.name
+}
+
+// Whether the references are real, and go once around a circle.
+pub spec fn is_circle(references: [Reference], pieces: [Piece]) -> Bool {
+  is_closed(references)
+    and has_no_repeats(references)
+    and every reference in references { is_real(reference, pieces) }
+}
+
+pub spec fn has_circle(pieces: [Piece]) -> Bool {
+  any circle: Circle { is_circle(circle.references, pieces) }
+}
+
+// Each reference is to the parent of the next, and the last is to the parent of the first.
+pub spec fn is_closed(references: [Reference]) -> Bool {
+  references.size > 0 and every at, reference in references {
+    reference.name == references[next_around(at, references.size)].parent
+  }
+}
+
+pub spec fn next_around(at: Int, size: Int) -> Int {
+  if at + 1 < size { at + 1 } else { 0 }
+}
+
+pub spec fn has_no_repeats(references: [Reference]) -> Bool {
+  every j in 0..references.size {
+    every i in 0..j { references[i].parent != references[j].parent }
   }
 }

@@ -3,76 +3,43 @@ import graph { Graph }
 import ../syntax/document { Place }
 import ../syntax/reader { Line, Piece }
 import ../syntax/roots { path_in }
-import ./history { gather, lines_at }
-import ./meaning { is_defined, lines_of }
-
-// Its place is the header of its definition, or of its latest replacement.
-pub data Chunk { place: Place, lines: List<Line> }
-
-// A line of the chunk `parent` that refers to the chunk `name`.
-pub data Reference { parent: Text, name: Text, place: Place }
+import ./chunk { Chunk, Circle, Reference, are_chunks_of, chunks_in, references_in }
+import ./meaning { has_circle, is_circle, is_defined, is_real, lines_of }
+import ./ordering { is_innermost_first, sort_innermost_first }
 
 // A chunk that ends up in no file.
 pub data Unused { name: Text, place: Place }
 
-// Each reference is to the parent of the next, and the last is to the parent of the first.
-pub data Circle { references: List<Reference> }
-
-Reference is Shown {
-  fn text(self) -> Text { "<<{@parent}>> includes <<{@name}>> at {@place}" }
-}
-
-Circle is Shown {
-  fn text(self) -> Text { "chunks include each other: {list_references(@references)}" }
-}
-
-pub fn list_references(references: [Reference]) -> Text {
-  references.map(reference => "{reference}").join(", ")
-}
-
 // A chunk's number is its position in `chunks`.
 pub type Outline {
   pub readonly chunks: Map<Text, Chunk>,
-  pub readonly innermost_first: List<u32>,  // Each chunk comes after all that it includes.
+  pub readonly innermost_first: List<Size>,  // Each chunk comes after all that it includes.
   is_used: List<Bool>,
   pub readonly pieces: ProofOnly<List<Piece>>,  // What the chunks were made from.
 }
   claim are_chunks_of(@chunks, @pieces)
+  claim is_innermost_first(@innermost_first, @chunks)
 
 pub fn Outline.new(pieces: [Piece]) -> Outline fails Circle {
   claim if succeeds { result.pieces == pieces }
+  claim fails == has_circle(pieces)
+  claim if fails circle { is_circle(circle.references, pieces) }
 
   chunks = chunks_in(pieces)
+  innermost_first = sort_innermost_first(chunks)
   includes = Graph.filled_by(chunks.size, (edit edges, number) => {
     for reference in references_in(chunks, number) {
       if chunks.position(reference.name) is some(target) { edges.add(target) }
     }
   })
 
-  innermost_first = includes.reverse_toposort() catch cycle { fail circle_of(chunks, cycle.nodes) }
   is_used = includes.descendants(chunks.map((name, _) => path_in(name) is not none))
-  Outline { chunks, innermost_first, is_used, pieces: proof_only(pieces) }
-}
-
-fn chunks_in(pieces: [Piece]) -> Map<Text, Chunk> {
-  claim are_chunks_of(result, pieces)
-
-  gathered = gather(pieces)
-  var chunks = Map<Text, Chunk>()
-  for name, positions in gathered {
-    // These only make the proof quicker.
-    invariant chunks.size + _rest.size() <= gathered.size
-    invariant every done, _ in gathered { _rest.has(done) or chunks.has(done) }
-    invariant every done, chunk in chunks {
-      is_defined(pieces, done) and chunk.lines == lines_of(pieces, done)
-    }
-
-    lines = positions.flat_map(at => pieces[at].lines)
-    prove lines == lines_at(pieces, positions)
-    chunks[name] = Chunk { place: pieces[positions[0]].place, lines }
+  outline = Outline { chunks, innermost_first, is_used, pieces: proof_only(pieces) }
+  prove every circle: Circle { not is_circle(circle.references, pieces) } by {
+    order_rules_out_circles(outline, circle.references)
   }
 
-  chunks
+  outline
 }
 
 pub fn Outline.unused(self) -> List<Unused> {
@@ -100,32 +67,43 @@ pub fn Outline.gaps(self) -> List<Reference> {
   })
 }
 
-fn references_in(chunks: Map<Text, Chunk>, number: Int) -> List<Reference> {
-  chunks.value_at(number).lines.filter_map(line => {
-    :reference(_, name) = line.content else return none
-    Reference { parent: chunks.key_at(number), name, place: line.place }
-  })
+// The rest is only for proofs.
+
+// A chunk's position in `innermost_first`, or -1 if it isn't defined.
+pub spec fn Outline.rank_of(self, name: Text) -> Int {
+  claim -1 <= result < @pieces.size and (result >= 0) == is_defined(@pieces, name)
+
+  number = @chunks.position(name) else return -1
+  @innermost_first.find(number) else -1
 }
 
-fn circle_of(chunks: Map<Text, Chunk>, cycle: [u32]) -> Circle {
-  var references = List<Reference>()
-  for at, number in cycle {
-    next = chunks.key_at(cycle[(at + 1) % cycle.size])
-    references.push(
-      references_in(chunks, number).first_where(each => each.name == next)
-        else panic("every edge comes from a reference")
-    )
+pub proof fn references_lead_inward(outline: Outline, parent: Text, line: Line) {
+  require lines_of(outline.pieces, parent).has(line)
+
+  claim if line.content is :reference(_, name) { outline.rank_of(name) < outline.rank_of(parent) }
+}
+
+proof fn order_rules_out_circles(outline: Outline, references: [Reference]) {
+  claim not is_circle(references, outline.pieces)
+
+  if is_circle(references, outline.pieces) {
+    chains_lead_inward(outline, references, references.size - 1)
   }
-
-  Circle { references }
 }
 
-// The claims above are written in terms of these definitions, which are never compiled.
+proof fn chains_lead_inward(outline: Outline, references: [Reference], at: Int) {
+  require is_circle(references, outline.pieces) and 0 <= at < references.size
+  decreases at
 
-pub spec fn are_chunks_of(chunks: Map<Text, Chunk>, pieces: [Piece]) -> Bool {
-  chunks.size <= pieces.size
-    and (every piece in pieces { chunks.has(piece.name) })
-    and every name, chunk in chunks {
-      is_defined(pieces, name) and chunk.lines == lines_of(pieces, name)
+  claim outline.rank_of(references[at].name) < outline.rank_of(references[0].parent)
+
+  if at > 0 { chains_lead_inward(outline, references, at - 1) }
+  prove is_real(references[at], outline.pieces)
+  prove every line in lines_of(outline.pieces, references[at].parent) {
+    if line.content is :reference(_, name) {
+      outline.rank_of(name) < outline.rank_of(references[at].parent)
     }
+  } by {
+    references_lead_inward(outline, references[at].parent, line)
+  }
 }
