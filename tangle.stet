@@ -13,7 +13,7 @@ import ./assembly/history {
   History, entries_in, marker_of, pieces_in, pieces_in_step, read_history,
 }
 import ./assembly/linking { Linker }
-import ./assembly/meaning { has_circle, is_circle }
+import ./assembly/meaning { has_circle, is_circle, is_defined, is_undefined }
 import ./assembly/outline { Outline }
 import ./syntax/document
 import ./syntax/roots { path_in }
@@ -94,10 +94,23 @@ pub fn Book.at_step(self, name: Str) -> Version fails UnknownStep | Circle {
 }
 
 // Returns every reference to a chunk that this version doesn't define.
-pub fn Version.undefined(self) -> List<Reference> { @outline.undefined() }
+pub fn Version.undefined(self) -> List<Reference> {
+  claim every reference: Reference {
+    result.has(reference) == is_undefined(reference, @outline.pieces)
+  }
+
+  @outline.undefined()
+}
 
 // Returns the chunks that end up in none of this version's files.
-pub fn Version.unused(self) -> List<Unused> { @outline.unused() }
+pub fn Version.unused(self) -> List<Unused> {
+  claim every name: Text {
+    result.any(each => each.name == name)
+      == (is_defined(@outline.pieces, name) and not @outline.uses(name))
+  }
+
+  @outline.unused()
+}
 
 // Expands every root chunk, in the order that their first blocks appear.
 //

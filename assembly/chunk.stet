@@ -2,7 +2,7 @@
 import ../syntax/document { Place }
 import ../syntax/reader { Line, Piece }
 import ./history { gather, lines_at }
-import ./meaning { is_defined, lines_of }
+import ./meaning { is_defined, is_made_by, lines_of }
 
 // Its place is the header of its definition, or of its latest replacement.
 pub data Chunk { place: Place, lines: List<Line> }
@@ -53,6 +53,12 @@ pub fn target_of(chunks: Map<Text, Chunk>, line: Line) -> Size? {
 }
 
 pub fn references_in(chunks: Map<Text, Chunk>, number: Int) -> List<Reference> {
+  claim every reference: Reference {
+    result.has(reference)
+      == (reference.parent == chunks.key_at(number)
+        and any line in chunks.value_at(number).lines { is_made_by(reference, line) })
+  }
+
   chunks.value_at(number).lines.filter_map(line => {
     :reference(_, name) = line.content else return none
     Reference { parent: chunks.key_at(number), name, place: line.place }

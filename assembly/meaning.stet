@@ -7,6 +7,10 @@ pub spec fn is_defined(pieces: [Piece], name: Text) -> Bool {
   any piece in pieces { piece.name == name }
 }
 
+pub spec fn is_root(name: Text) -> Bool {
+  name.starts_with("file:") and not name.starts_with("file::")
+}
+
 // A chunk's own lines, before its references are expanded. An undefined chunk has none.
 pub spec fn lines_of(pieces: [Piece], name: Text) -> [Line] {
   claim is_defined(pieces, name) or result.size == 0
@@ -21,6 +25,10 @@ pub spec fn lines_of(pieces: [Piece], name: Text) -> [Line] {
   }
 }
 
+pub spec fn refers_to(pieces: [Piece], parent: Text, child: Text) -> Bool {
+  any line in lines_of(pieces, parent) { line.content is :reference(_, name) and name == child }
+}
+
 // Whether a reference is really written in its parent, at its place, and hasn't been replaced.
 pub spec fn is_real(reference: Reference, pieces: [Piece]) -> Bool {
   any line in lines_of(pieces, reference.parent) { is_made_by(reference, line) }
@@ -28,6 +36,10 @@ pub spec fn is_real(reference: Reference, pieces: [Piece]) -> Bool {
 
 pub spec fn is_made_by(reference: Reference, line: Line) -> Bool {
   line.place == reference.place and line.content is :reference(_, name) and name == reference.name
+}
+
+pub spec fn is_undefined(reference: Reference, pieces: [Piece]) -> Bool {
+  is_real(reference, pieces) and not is_defined(pieces, reference.name)
 }
 
 // Whether the references are real, and go once around a circle.

@@ -1,10 +1,11 @@
 // The chunks of one version, and which of them includes which.
-import graph { Graph }
 import ../syntax/document { Place }
 import ../syntax/reader { Line, Piece }
 import ../syntax/roots { path_in }
-import ./chunk { Chunk, Circle, Reference, are_chunks_of, chunks_in, references_in }
-import ./meaning { has_circle, is_circle, is_defined, is_real, lines_of }
+import ./chunk { Chunk, Circle, Reference, are_chunks_of, chunks_in, references_in, target_of }
+import ./meaning {
+  has_circle, is_circle, is_defined, is_real, is_root, is_undefined, lines_of, refers_to,
+}
 import ./ordering { is_innermost_first, sort_innermost_first }
 
 // A chunk that ends up in no file.
@@ -19,6 +20,7 @@ pub type Outline {
 }
   claim are_chunks_of(@chunks, @pieces)
   claim is_innermost_first(@innermost_first, @chunks)
+  claim are_used(@is_used, @chunks)
 
 pub fn Outline.new(pieces: [Piece]) -> Outline fails Circle {
   claim if succeeds { result.pieces == pieces }
@@ -27,13 +29,7 @@ pub fn Outline.new(pieces: [Piece]) -> Outline fails Circle {
 
   chunks = chunks_in(pieces)
   innermost_first = sort_innermost_first(chunks)
-  includes = Graph.filled_by(chunks.size, (edit edges, number) => {
-    for reference in references_in(chunks, number) {
-      if chunks.position(reference.name) is some(target) { edges.add(target) }
-    }
-  })
-
-  is_used = includes.descendants(chunks.map((name, _) => path_in(name) is not none))
+  is_used = find_used(chunks, innermost_first)
   outline = Outline { chunks, innermost_first, is_used, pieces: proof_only(pieces) }
   prove every circle: Circle { not is_circle(circle.references, pieces) } by {
     order_rules_out_circles(outline, circle.references)
@@ -42,7 +38,45 @@ pub fn Outline.new(pieces: [Piece]) -> Outline fails Circle {
   outline
 }
 
+// Whether each chunk ends up in a file. One pass does it, since a chunk's turn comes after those
+// of all that include it.
+fn find_used(chunks: Map<Text, Chunk>, innermost_first: [Size]) -> List<Bool> {
+  proved require is_innermost_first(innermost_first, chunks)
+
+  claim are_used(result, chunks)
+
+  var is_used = List.filled_by(chunks.size, number => path_in(chunks.key_at(number)) is not none)
+  for at, number in reverse innermost_first {
+    invariant has_only_used(is_used, chunks)
+    invariant every done in at..innermost_first.size {
+      passes_on_use(is_used, chunks, innermost_first[done])
+    }
+
+    if not is_used[number] { continue }
+    lines = chunks.value_at(number).lines
+    for count, line in lines {
+      invariant has_only_used(is_used, chunks) and is_used[number]
+      invariant every done in at + 1..innermost_first.size {
+        passes_on_use(is_used, chunks, innermost_first[done])
+      }
+
+      invariant every earlier in lines[..count] {
+        if target_of(chunks, earlier) is some(target) { is_used[target] }
+      }
+
+      if target_of(chunks, line) is some(target) { is_used[target] = true }
+    }
+  }
+
+  is_used
+}
+
 pub fn Outline.unused(self) -> List<Unused> {
+  claim every chunk in result { is_defined(@pieces, chunk.name) and not @uses(chunk.name) }
+  claim every piece in @pieces {
+    @uses(piece.name) or any chunk in result { chunk.name == piece.name }
+  }
+
   var unused = List<Unused>()
   for number, is_used in @is_used {
     if is_used { continue }
@@ -54,20 +88,77 @@ pub fn Outline.unused(self) -> List<Unused> {
 
 // Returns every reference to a chunk that isn't defined, even from a chunk that's unused.
 pub fn Outline.undefined(self) -> List<Reference> {
+  claim every reference: Reference { result.has(reference) == is_undefined(reference, @pieces) }
+
   var references = List<Reference>()
-  for number in 0..@chunks.size { references.append(references_in(@chunks, number)) }
+  for number in 0..@chunks.size {
+    invariant every reference: Reference {
+      references.has(reference)
+        == (is_real(reference, @pieces)
+          and @chunks.position(reference.parent) is some(at)
+          and at < number)
+    }
+
+    references.append(references_in(@chunks, number))
+  }
+
   references.retain(reference => not @chunks.has(reference.name))
   references
 }
 
 // Returns the undefined references that would leave a gap in a file.
 pub fn Outline.gaps(self) -> List<Reference> {
+  claim every reference: Reference { result.has(reference) == @is_gap(reference) }
+
   @undefined().filter(reference => {
     @is_used[@chunks.position(reference.parent) else panic("a reference is in a chunk")]
   })
 }
 
 // The rest is only for proofs.
+
+pub spec fn Outline.uses(self, name: Text) -> Bool {
+  @chunks.position(name) is some(number) and @is_used[number]
+}
+
+pub spec fn Outline.is_gap(self, reference: Reference) -> Bool {
+  is_undefined(reference, @pieces) and @uses(reference.parent)
+}
+
+// A chunk is used just when it's a root, or a chunk that's used refers to it.
+pub proof fn use_spreads_from_roots(outline: Outline, name: Text) {
+  spec pieces = outline.pieces
+  spec has_used_parent = any parent in pieces {
+    outline.uses(parent.name) and refers_to(pieces, parent.name, name)
+  }
+
+  claim outline.uses(name) == (is_defined(pieces, name) and (is_root(name) or has_used_parent))
+}
+
+spec fn are_used(is_used: [Bool], chunks: Map<Text, Chunk>) -> Bool {
+  has_only_used(is_used, chunks)
+    and every number in 0..chunks.size { passes_on_use(is_used, chunks, number) }
+}
+
+// Every root is marked, and any other chunk that's marked is included by one that is.
+spec fn has_only_used(is_used: [Bool], chunks: Map<Text, Chunk>) -> Bool {
+  is_used.size == chunks.size and every number in 0..chunks.size {
+    if is_root(chunks.key_at(number)) {
+      is_used[number]
+    } else if is_used[number] {
+      any parent in 0..chunks.size {
+        is_used[parent]
+          and any line in chunks.value_at(parent).lines { target_of(chunks, line) == number }
+      }
+    }
+  }
+}
+
+spec fn passes_on_use(is_used: [Bool], chunks: Map<Text, Chunk>, parent: Int) -> Bool {
+  0 <= parent < chunks.size == is_used.size and every line in chunks.value_at(parent).lines {
+    if is_used[parent] and target_of(chunks, line) is some(target) { is_used[target] }
+  }
+}
 
 // A chunk's position in `innermost_first`, or -1 if it isn't defined.
 pub spec fn Outline.rank_of(self, name: Text) -> Int {
