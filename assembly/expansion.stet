@@ -1,5 +1,6 @@
 // Expands a chunk into text, with the source of each line.
 import ../syntax/document { Place }
+import ./meaning { OutputLine, indented, sources_of, text_of }
 
 // A line of a chunk. An insertion names its chunk by number.
 pub type Part = code(text: Text, source: Place) | insertion(indent: Text, target: Size)
@@ -21,9 +22,20 @@ pub fn LinkedChunks.new() -> LinkedChunks { LinkedChunks {} }
 
 // Adds a chunk, and returns its number.
 pub fn LinkedChunks.add(edit self, take body: List<Part>) -> Size {
-  require body.all(part => part is not :insertion(_, target) or target < @bodies.size)
+  proved require every part in body { @can_insert(part) }
 
+  claim result == (old @bodies).size and @bodies == old @bodies + [old body]
+  claim every earlier in 0..result { @output(earlier) == (old self).output(earlier) }
+  claim @output(result) == (old body).flat_map(part => (old self).output_of_part(part))
+
+  spec before = self
+  spec added = body
   @bodies.push(body)
+  prove every earlier in 0..before.bodies.size { @output(earlier) == before.output(earlier) } by {
+    later_chunks_change_nothing(before.bodies, added, earlier, 0, [])
+  }
+
+  proof new_chunk_joins_its_parts(before, added, 0)
   @bodies.size - 1
 }
 
@@ -32,7 +44,7 @@ pub fn LinkedChunks.add(edit self, take body: List<Part>) -> Size {
 pub fn LinkedChunks.expand(self, root: Size, max_bytes: Size) -> Expansion? {
   require root < @bodies.size
 
-  spec wanted = lines_from(@bodies, root, 0, [])
+  spec wanted = @output(root)
 
   claim (result is none) == (text_of(wanted).size > max_bytes)
   claim if result is some(expansion) {
@@ -73,7 +85,20 @@ pub fn LinkedChunks.expand(self, root: Size, max_bytes: Size) -> Expansion? {
 
 // The claims above are written in terms of these definitions, which are never compiled.
 
-spec data OutputLine { text: [u8], source: Place }
+pub spec fn LinkedChunks.output(self, chunk: Int) -> [OutputLine] {
+  lines_from(@bodies, chunk, 0, [])
+}
+
+pub spec fn LinkedChunks.can_insert(self, part: Part) -> Bool {
+  part is not :insertion(_, target) or target < @bodies.size
+}
+
+pub spec fn LinkedChunks.output_of_part(self, part: Part) -> [OutputLine] {
+  match part {
+    :code(code, source) => [OutputLine { text: code.bytes, source }]
+    :insertion(indent, target) => indented(@output(target), indent.bytes)
+  }
+}
 
 spec fn has_no_circle(bodies: [List<Part>]) -> Bool {
   every chunk, body in bodies {
@@ -119,10 +144,6 @@ pub proof fn every_line_is_indented(
   }
 }
 
-spec fn indented(lines: [OutputLine], indent: [u8]) -> [OutputLine] {
-  lines.map(line => OutputLine { text: indent + line.text, source: line.source })
-}
-
 // What the chunks on the stack have yet to write.
 spec fn lines_left(bodies: [List<Part>], stack: [Frame], indent: [u8]) -> [OutputLine] {
   top = stack.last() else return []
@@ -131,6 +152,38 @@ spec fn lines_left(bodies: [List<Part>], stack: [Frame], indent: [u8]) -> [Outpu
     + lines_left(bodies, stack[..stack.size - 1], outer_indent)
 }
 
-spec fn text_of(lines: [OutputLine]) -> [u8] { lines.flat_map(line => line.text + ['\n']) }
+proof fn later_chunks_change_nothing(
+  bodies: [List<Part>],
+  added: List<Part>,
+  chunk: Int,
+  first: Int,
+  indent: [u8],
+) {
+  require 0 <= chunk < bodies.size
+  decreases (chunk, bodies[chunk].size - first)
 
-spec fn sources_of(lines: [OutputLine]) -> [Place] { lines.map(line => line.source) }
+  claim lines_from(bodies + [added], chunk, first, indent)
+    == lines_from(bodies, chunk, first, indent)
+
+  if not (0 <= first < bodies[chunk].size) { return }
+  later_chunks_change_nothing(bodies, added, chunk, first + 1, indent)
+  if bodies[chunk][first] is :insertion(more, target) and target < chunk {
+    later_chunks_change_nothing(bodies, added, target, 0, indent + more.bytes)
+  }
+}
+
+proof fn new_chunk_joins_its_parts(chunks: LinkedChunks, added: List<Part>, first: Int) {
+  require 0 <= first <= added.size
+  require every part in added { chunks.can_insert(part) }
+  decreases added.size - first
+
+  claim lines_from(chunks.bodies + [added], chunks.bodies.size, first, [])
+    == added[first..].flat_map(part => chunks.output_of_part(part))
+
+  if first == added.size { return }
+  new_chunk_joins_its_parts(chunks, added, first + 1)
+  if added[first] is :insertion(indent, target) {
+    later_chunks_change_nothing(chunks.bodies, added, target, 0, indent.bytes)
+    every_line_is_indented(chunks.bodies, target, 0, indent.bytes, [])
+  }
+}

@@ -1,22 +1,64 @@
 // Turns the names in an outline into numbers, ready for expansion.
-import ../syntax/reader { Line }
+import ../syntax/reader { Line, Piece }
 import ./expansion { Expansion, LinkedChunks, Part }
-import ./outline { Outline }
+import ./meaning { is_defined, output_of, output_of_line, sources_of, text_of }
+import ./outline { Outline, output_unfolds }
 
-pub type Linker { chunks: LinkedChunks, numbers: Map<Text, Size> }
+pub type Linker {
+  chunks: LinkedChunks,
+  pub readonly numbers: Map<Text, Size>,
+  pub readonly pieces: ProofOnly<List<Piece>>,
+}
+  // Each numbered chunk expands to just what its name stands for.
+  claim every name, number in @numbers {
+    number < @chunks.bodies.size and @chunks.output(number) == output_of(@pieces, name)
+  }
 
 // A reference to an undefined chunk is left out.
 pub fn Linker.new(outline: Outline) -> Linker {
-  var linker = Linker { chunks: LinkedChunks(), numbers: Map() }
-  for at in outline.innermost_first {
-    body = outline.chunks.value_at(at).lines.filter_map(line => linker.link(line))
-    linker.numbers[outline.chunks.key_at(at)] = linker.chunks.add(body)
+  claim result.pieces == outline.pieces
+  claim every name, _ in outline.chunks { result.numbers.has(name) }
+
+  var linker = Linker { chunks: LinkedChunks(), numbers: Map(), pieces: outline.pieces }
+  for count, at in outline.innermost_first {
+    invariant linker.pieces == outline.pieces
+    invariant every earlier in 0..count {
+      linker.numbers.has(outline.chunks.key_at(outline.innermost_first[earlier]))
+    }
+
+    name = outline.chunks.key_at(at)
+    body = linker.link_all(outline.chunks.value_at(at).lines)
+    proof output_unfolds(outline, name)
+    linker.numbers[name] = linker.chunks.add(body)
   }
 
   linker
 }
 
+fn Linker.link_all(self, lines: [Line]) -> List<Part> {
+  proved require every line in lines { @can_link(line) }
+
+  claim result.flat_map(part => @chunks.output_of_part(part))
+    == lines.flat_map(line => output_of_line(@pieces, line, @pieces.size))
+  claim every part in result { @chunks.can_insert(part) }
+
+  var parts = List<Part>()
+  for count, line in lines {
+    invariant parts.flat_map(each => @chunks.output_of_part(each))
+      == lines[..count].flat_map(done => output_of_line(@pieces, done, @pieces.size))
+
+    if @link(line) is some(part) { parts.push(part) }
+  }
+
+  parts
+}
+
 fn Linker.link(self, line: Line) -> Part? {
+  claim if @can_link(line) {
+    output_of_line(@pieces, line, @pieces.size)
+      == if result is some(part) { @chunks.output_of_part(part) } else { [] }
+  }
+
   match line.content {
     :code(text) => :code(text, line.place)
     :reference(indent, name) => {
@@ -30,8 +72,20 @@ fn Linker.link(self, line: Line) -> Part? {
 }
 
 // Returns none if the text would be longer than max_bytes.
-pub fn Linker.expand(self, name: Str, max_bytes: Size) -> Expansion? {
+pub fn Linker.expand(self, name: Text, max_bytes: Size) -> Expansion? {
   require @numbers.has(name)
 
+  spec wanted = output_of(@pieces, name)
+
+  claim (result is none) == (text_of(wanted).size > max_bytes)
+  claim if result is some(expansion) {
+    expansion.text.bytes == text_of(wanted) and expansion.sources == sources_of(wanted)
+  }
+
   @chunks.expand(@numbers[name], max_bytes)
+}
+
+// Any chunk that the line refers to has been numbered, or else is undefined.
+spec fn Linker.can_link(self, line: Line) -> Bool {
+  line.content is not :reference(_, name) or @numbers.has(name) or not is_defined(@pieces, name)
 }

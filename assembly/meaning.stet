@@ -1,5 +1,6 @@
 // What some pieces mean, by their names alone. The claims about a version are written in terms of
 // these definitions, which are never compiled, and share nothing with the code that they judge.
+import ../syntax/document { Place }
 import ../syntax/reader { Line, Piece }
 import ./chunk { Circle, Reference }
 
@@ -69,3 +70,35 @@ pub spec fn has_no_repeats(references: [Reference]) -> Bool {
     every i in 0..j { references[i].parent != references[j].parent }
   }
 }
+
+pub spec data OutputLine { text: [u8], source: Place }
+
+// What a chunk expands to. Without a circle, chunks can't nest deeper than there are pieces, so the
+// depth is only there to end the recursion. The lemma `output_unfolds` proves that.
+pub spec fn output_of(pieces: [Piece], name: Text) -> [OutputLine] {
+  output_to_depth(pieces, name, pieces.size)
+}
+
+pub spec fn output_to_depth(pieces: [Piece], name: Text, depth: Int) -> [OutputLine] {
+  decreases (max(depth, 0), 0)
+
+  if depth <= 0 { return [] }
+  lines_of(pieces, name).flat_map(line => output_of_line(pieces, line, depth - 1))
+}
+
+pub spec fn output_of_line(pieces: [Piece], line: Line, depth: Int) -> [OutputLine] {
+  decreases (max(depth, 0), 1)
+
+  match line.content {
+    :code(code) => [OutputLine { text: code.bytes, source: line.place }]
+    :reference(indent, name) => indented(output_to_depth(pieces, name, depth), indent.bytes)
+  }
+}
+
+pub spec fn indented(lines: [OutputLine], indent: [u8]) -> [OutputLine] {
+  lines.map(line => OutputLine { text: indent + line.text, source: line.source })
+}
+
+pub spec fn text_of(lines: [OutputLine]) -> [u8] { lines.flat_map(line => line.text + ['\n']) }
+
+pub spec fn sources_of(lines: [OutputLine]) -> [Place] { lines.map(line => line.source) }

@@ -4,7 +4,8 @@ import ../syntax/reader { Line, Piece }
 import ../syntax/roots { path_in }
 import ./chunk { Chunk, Circle, Reference, are_chunks_of, chunks_in, references_in, target_of }
 import ./meaning {
-  has_circle, is_circle, is_defined, is_real, is_root, is_undefined, lines_of, refers_to,
+  has_circle, is_circle, is_defined, is_real, is_root, is_undefined, lines_of, output_of,
+  output_of_line, output_to_depth, refers_to,
 }
 import ./ordering { is_innermost_first, sort_innermost_first }
 
@@ -197,4 +198,40 @@ proof fn chains_lead_inward(outline: Outline, references: [Reference], at: Int) 
   } by {
     references_lead_inward(outline, references[at].parent, line)
   }
+}
+
+// A chunk's output is that of each of its lines in turn, where a reference's is the whole output of
+// its chunk, indented.
+pub proof fn output_unfolds(outline: Outline, name: Text) {
+  spec pieces = outline.pieces
+
+  claim output_of(pieces, name)
+    == lines_of(pieces, name).flat_map(line => output_of_line(pieces, line, pieces.size))
+
+  depth_is_enough(outline, name, pieces.size)
+}
+
+proof fn depth_is_enough(outline: Outline, name: Text, depth: Int) {
+  spec pieces = outline.pieces
+  spec lines = lines_of(pieces, name)
+
+  require depth > outline.rank_of(name)
+  decreases depth
+
+  claim output_to_depth(pieces, name, depth) == output_to_depth(pieces, name, depth + 1)
+
+  if depth <= 0 { return }
+  prove every line in lines {
+    output_of_line(pieces, line, depth - 1) == output_of_line(pieces, line, depth)
+  } by {
+    references_lead_inward(outline, name, line)
+    if line.content is :reference(_, inner) { depth_is_enough(outline, inner, depth - 1) }
+  }
+
+  flat_map_same(
+    lines,
+    line => output_of_line(pieces, line, depth - 1),
+    lines,
+    line => output_of_line(pieces, line, depth),
+  )
 }
