@@ -13,9 +13,12 @@ import ./assembly/history {
   History, entries_in, marker_of, pieces_in, pieces_in_step, read_history,
 }
 import ./assembly/linking { Linker }
-import ./assembly/meaning { has_circle, is_circle, is_defined, is_undefined }
+import ./assembly/meaning {
+  has_circle, is_circle, is_defined, is_root, is_undefined, output_of, sources_of, text_of,
+}
 import ./assembly/outline { Outline }
 import ./syntax/document
+import ./syntax/reader { Piece }
 import ./syntax/roots { path_in }
 
 pub type Document = document.Document
@@ -121,6 +124,19 @@ pub fn Version.files(
   if_undefined: IfUndefined = :refuse,
   max_bytes: Size = system.default_decode_limit,
 ) -> List<File> fails Undefined | TooLarge {
+  spec pieces = @outline.pieces
+  spec root_names = @outline.chunks.keys().filter(name => is_root(name))
+  spec is_refused = if_undefined is :refuse
+    and any reference: Reference { @outline.is_gap(reference) }
+
+  claim if succeeds { are_files_of(result, root_names, pieces) }
+  claim (fails Undefined { .. }) == is_refused
+  claim if fails Undefined { references } {
+    every reference: Reference { references.has(reference) == @outline.is_gap(reference) }
+  }
+
+  claim (fails TooLarge { .. }) == (not is_refused and size_of(root_names, pieces) > max_bytes)
+
   if if_undefined is :refuse {
     references = @outline.gaps()
     if not references.is_empty() { fail Undefined { references } }
@@ -128,7 +144,13 @@ pub fn Version.files(
 
   linker = Linker(@outline)
   var files = List<File>(), room = max_bytes
-  for name, _ in @outline.chunks {
+  for number in 0..@outline.chunks.size {
+    spec done = @outline.chunks.keys()[..number].filter(name => is_root(name))
+
+    invariant are_files_of(files, done, pieces)
+    invariant room == max_bytes - size_of(done, pieces)
+
+    name = @outline.chunks.key_at(number)
     path = path_in(name) else continue
     expansion = linker.expand(name, room) else fail TooLarge { max_bytes }
     room -= expansion.text.size
@@ -141,5 +163,21 @@ pub fn Version.files(
 // Returns where a line of the file was written, or none if the file has no such line. The first is
 // line 1, as in a compiler's messages.
 pub fn File.source_of(self, line: Int) -> Place? {
+  claim result == if 1 <= line <= @sources.size { @sources[line - 1] } else { none }
+
   if line < 1 { none } else { @sources.get(line - 1) }
+}
+
+// The claims above are written in terms of these definitions, and those in assembly/meaning.stet.
+
+spec fn are_files_of(files: [File], root_names: [Text], pieces: [Piece]) -> Bool {
+  files.size == root_names.size and every at, file in files {
+    path_in(root_names[at]) == file.path
+      and file.text.bytes == text_of(output_of(pieces, root_names[at]))
+      and file.sources == sources_of(output_of(pieces, root_names[at]))
+  }
+}
+
+spec fn size_of(root_names: [Text], pieces: [Piece]) -> Int {
+  root_names.sum(name => text_of(output_of(pieces, name)).size)
 }
