@@ -12,13 +12,14 @@ import ./assembly/chunk { list_references }
 import ./assembly/history {
   History, entries_in, marker_of, pieces_in, pieces_in_step, read_history,
 }
-import ./assembly/linking { Linker }
-import ./assembly/meaning {
-  has_circle, is_circle, is_defined, is_root, is_undefined, output_of, sources_of, text_of,
+import ./assembly/laws {
+  are_files_of, files_have_all_code, files_have_no_other_code, has_all_code, has_no_other_code,
+  size_of,
 }
+import ./assembly/linking { Linker }
+import ./assembly/meaning { has_circle, is_circle, is_defined, is_root, is_undefined }
 import ./assembly/outline { Outline }
 import ./syntax/document
-import ./syntax/reader { Piece }
 import ./syntax/roots { path_in }
 
 pub type Document = document.Document
@@ -137,6 +138,12 @@ pub fn Version.files(
 
   claim (fails TooLarge { .. }) == (not is_refused and size_of(root_names, pieces) > max_bytes)
 
+  // No code is left out silently, and none comes from outside this version, as a later step's
+  // would.
+  claim if succeeds {
+    has_all_code(result, @outline) and has_no_other_code(result, pieces)
+  }
+
   if if_undefined is :refuse {
     references = @outline.gaps()
     if not references.is_empty() { fail Undefined { references } }
@@ -157,6 +164,8 @@ pub fn Version.files(
     files.push(File { path, text: take expansion.text, sources: take expansion.sources })
   }
 
+  proof files_have_all_code(files, @outline)
+  proof files_have_no_other_code(files, root_names, pieces)
   files
 }
 
@@ -166,18 +175,4 @@ pub fn File.source_of(self, line: Int) -> Place? {
   claim result == if 1 <= line <= @sources.size { @sources[line - 1] } else { none }
 
   if line < 1 { none } else { @sources.get(line - 1) }
-}
-
-// The claims above are written in terms of these definitions, and those in assembly/meaning.stet.
-
-spec fn are_files_of(files: [File], root_names: [Text], pieces: [Piece]) -> Bool {
-  files.size == root_names.size and every at, file in files {
-    path_in(root_names[at]) == file.path
-      and file.text.bytes == text_of(output_of(pieces, root_names[at]))
-      and file.sources == sources_of(output_of(pieces, root_names[at]))
-  }
-}
-
-spec fn size_of(root_names: [Text], pieces: [Piece]) -> Int {
-  root_names.sum(name => text_of(output_of(pieces, name)).size)
 }
