@@ -75,6 +75,12 @@ fn Reader.read_prose(self, at: Int) -> Text? {
   if resembles_marker_at(@lines, at) { fail @invalid(at, :malformed_step) }
 
   @refuse_header(at, line.trim_start_chars(quote_marks))
+
+  // A CR alone doesn't end a line here, so a whole chunk could hide in this one.
+  if line.has('\r') {
+    for part in line.split('\r') { @refuse_header(at, part) }
+  }
+
   none
 }
 

@@ -129,3 +129,7 @@ test "a header that's written as other tools have it isn't lost" {
   comment = each("/* <<a>>+= */", "<!-- <<a>>+= -->", "(* <<a>>+= *)")
   expect refusal("```\n{comment}\nx\n```") == (2, :malformed_header)
 }
+
+test "a document whose lines end with CR alone isn't taken for one line of prose" {
+  expect refusal("Prose\r```\r<<a>>=\rx\r```\r") == (1, :misplaced_header)
+}
