@@ -34,9 +34,6 @@ pub fn chunks_in(pieces: [Piece]) -> Map<Text, Chunk> {
     // These only make the proof quicker.
     invariant chunks.size + _rest.size() <= gathered.size
     invariant every done, _ in gathered { _rest.has(done) or chunks.has(done) }
-    invariant every done, chunk in chunks {
-      is_defined(pieces, done) and chunk.lines == lines_of(pieces, done)
-    }
 
     lines = positions.flat_map(at => pieces[at].lines)
     prove lines == lines_at(pieces, positions)

@@ -21,7 +21,6 @@ pub fn Linker.new(outline: Outline) -> Linker {
 
   var linker = Linker { chunks: LinkedChunks(), numbers: Map(), pieces: outline.pieces }
   for count, at in outline.innermost_first {
-    invariant linker.pieces == outline.pieces
     invariant every earlier in 0..count {
       linker.numbers.has(outline.chunks.key_at(outline.innermost_first[earlier]))
     }
@@ -44,6 +43,7 @@ fn Linker.link_all(self, lines: [Line]) -> List<Part> {
 
   var parts = List<Part>()
   for count, line in lines {
+    // The parts so far expand to just what the lines so far do.
     invariant parts.flat_map(each => @chunks.output_of_part(each))
       == lines[..count].flat_map(done => output_of_line(@pieces, done, @pieces.size))
 

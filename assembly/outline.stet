@@ -48,6 +48,7 @@ fn find_used(chunks: Map<Text, Chunk>, innermost_first: [Size]) -> List<Bool> {
 
   var is_used = List.filled_by(chunks.size, number => path_in(chunks.key_at(number)) is not none)
   for at, number in reverse innermost_first {
+    // No chunk is marked without cause, and those that have had their turn have passed theirs on.
     invariant has_only_used(is_used, chunks)
     invariant every done in at..innermost_first.size {
       passes_on_use(is_used, chunks, innermost_first[done])
@@ -190,7 +191,8 @@ proof fn chains_lead_inward(outline: Outline, references: [Reference], at: Int) 
   claim outline.rank_of(references[at].name) < outline.rank_of(references[0].parent)
 
   if at > 0 { chains_lead_inward(outline, references, at - 1) }
-  prove is_real(references[at], outline.pieces)
+
+  // Each reference leads to a lower rank, so the last can't lead back to the first.
   prove every line in lines_of(outline.pieces, references[at].parent) {
     if line.content is :reference(_, name) {
       outline.rank_of(name) < outline.rank_of(references[at].parent)
@@ -227,11 +229,4 @@ proof fn depth_is_enough(outline: Outline, name: Text, depth: Int) {
     references_lead_inward(outline, name, line)
     if line.content is :reference(_, inner) { depth_is_enough(outline, inner, depth - 1) }
   }
-
-  flat_map_same(
-    lines,
-    line => output_of_line(pieces, line, depth - 1),
-    lines,
-    line => output_of_line(pieces, line, depth),
-  )
 }
