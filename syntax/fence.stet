@@ -48,6 +48,7 @@ pub fn Fence.without_margin(self, line: Str) -> Str {
   // Only blanks are removed, and no more than the margin has.
   claim line.ends_with(result) and is_all_blanks(line.bytes[..line.size - result.size])
   claim line.size - result.size <= @margin.size
+  claim if line.starts_with(@margin) { line == @margin + result }
 
   line[line.common_prefix(@margin).size..]
 }

@@ -107,7 +107,7 @@ fn Reader.check_closing(self, fence: Fence, opening: Int, end: Int) {
 fn Reader.read_block(self, fence: Fence, start: Size, end: Size) -> Piece? {
   claim if succeeds {
     every at in start..end {
-      if is_meant_as_header(@lines, fence, start, at) {
+      if is_meant_as_header(@lines, fence, start, end, at) {
         result is some(piece) and piece.place.line == at + 1
       }
     }
@@ -215,9 +215,14 @@ spec fn misses_nothing(entries: [Entry], lines: [Str], count: Int) -> Bool {
 
 spec fn needs_entry(lines: [Str], at: Int) -> Bool {
   if block_around(lines, at) is some((fence, opening)) {
-    is_meant_as_header(lines, fence, opening + 1, at)
+    any end in at..lines.size {
+      ends_at(lines, fence, opening, end) and is_meant_as_header(lines, fence, opening + 1, end, at)
+    }
+  } else if is_prose(lines, at) {
+    is_meant_as_marker(lines, at) or is_stray_header(lines[at])
   } else {
-    is_prose(lines, at) and (is_meant_as_marker(lines, at) or is_stray_header(lines[at]))
+    // No entry is ever on an opening fence's line, so a header there has to be refused.
+    0 <= at < lines.size and opening_before(lines, at) is none and ends_with_header(lines[at])
   }
 }
 
@@ -231,13 +236,18 @@ spec fn is_stray_header(line: Str) -> Bool {
 
 // A block's first line only has to resemble a header. Later ones don't count in a block of
 // Markdown.
-spec fn is_meant_as_header(lines: [Str], fence: Fence, start: Int, at: Int) -> Bool {
+spec fn is_meant_as_header(lines: [Str], fence: Fence, start: Int, end: Int, at: Int) -> Bool {
   if not (0 <= start <= at < lines.size) or lines[at].is_blank() { return false }
   is_header = parse_header(lines[at]) is not none
+  is_markdown = fence.language == "markdown" or fence.language == "md"
   if every earlier in start..at { lines[earlier].is_blank() } {
-    is_header or resembles_header(lines[at])
+    has_code = any later in at + 1..min(end, lines.size) { not lines[later].is_blank() }
+    is_header
+      or resembles_header(lines[at])
+      or (lacks_operator(lines[at]) and has_code)
+      or (ends_with_header(lines[at]) and not is_markdown)
   } else {
-    is_header and fence.language != "markdown" and fence.language != "md"
+    is_header and not is_markdown
   }
 }
 
