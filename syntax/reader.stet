@@ -136,13 +136,11 @@ fn Reader.read_block(self, fence: Fence, start: Size, end: Size) -> Piece? {
     invariant every i in first + 1..at { parse_header(@lines[i]) is none }
 
     @refuse_header(at, @lines[at])
-    lines.push(Line { place: @place(at), content: content_of(fence, @lines[at]) })
+    lines.push(Line { place: @place(at), content: parse_content(fence.without_margin(@lines[at])) })
   }
 
   Piece { name: header.name, operator: header.operator, place: @place(first), lines }
 }
-
-fn content_of(fence: Fence, line: Str) -> Content { parse_content(fence.without_margin(line)) }
 
 fn Reader.check_illustration(self, fence: Fence, first: Int, end: Int) {
   line = @lines[first]
@@ -285,7 +283,7 @@ spec fn is_line_at(line: Line, document: Str, lines: [Str], fence: Fence, at: In
   0 <= at < lines.size
     and line.place.document == document
     and line.place.line == at + 1
-    and line.content == content_of(fence, lines[at])
+    and line.content == parse_content(fence.without_margin(lines[at]))
 }
 
 spec fn are_in_order(entries: [Entry]) -> Bool {
