@@ -133,3 +133,7 @@ test "a header that's written as other tools have it isn't lost" {
 test "a document whose lines end with CR alone isn't taken for one line of prose" {
   expect refusal("Prose\r```\r<<a>>=\rx\r```\r") == (1, :misplaced_header)
 }
+
+test "a block in a list that's indented with tabs loses the list's indentation" {
+  expect contents("1.\t```\n\t<<a>>=\n\tif x:\n\t\ty\n\t```") == [:code("if x:"), :code("\ty")]
+}
