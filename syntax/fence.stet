@@ -50,6 +50,11 @@ pub fn Fence.without_margin(self, line: Str) -> Str {
   claim line.size - result.size <= @margin.size
   claim if line.starts_with(@margin) { line == @margin + result }
 
+  // No blank is left in the margin's columns, whether it's a space or a tab.
+  claim if result.size > 0 and is_all_blanks(result.bytes[..1]) {
+    columns_in(line.bytes[..line.size - result.size + 1]) > columns_in(@margin)
+  }
+
   line[line.common_prefix(@margin).size..]
 }
 
@@ -80,4 +85,14 @@ fn width_of(indent: Str) -> Int {
   }
 
   width
+}
+
+// The claims above are written in terms of this definition, which is never compiled.
+
+spec fn columns_in(indent: [u8]) -> Int {
+  claim result >= indent.size
+
+  last = indent.last() else return 0
+  before = columns_in(indent[..indent.size - 1])
+  if last == '\t' { (before / 4 + 1) * 4 } else { before + 1 }
 }

@@ -137,3 +137,11 @@ test "a document whose lines end with CR alone isn't taken for one line of prose
 test "a block in a list that's indented with tabs loses the list's indentation" {
   expect contents("1.\t```\n\t<<a>>=\n\tif x:\n\t\ty\n\t```") == [:code("if x:"), :code("\ty")]
 }
+
+test "a block's code is the same however each of its lines spells the margin" {
+  margins: List<Str> = ["    ", "\t", " \t", "   \t"]
+  opening = each(margins + ["-\t", "1.\t", "10. ", " - \t"])
+  code = each("x", " x", "\tx", "    x", "")
+  text = "{opening}```\n{each(margins)}<<a>>=\n{each(margins)}{code}\n{each(margins)}```"
+  expect contents(text) == [:code(code)]
+}
