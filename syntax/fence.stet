@@ -1,15 +1,15 @@
 // Recognizes the fences around a Markdown code block.
-import ./notation { indent_of, is_all_blanks }
+import ./notation { blanks, indent_of, is_all_blanks }
 
 // As in CommonMark. A fence that's indented further than this is part of the block's code.
 const max_closing_indent = 3
 
 pub type Fence {
-  margin: Text,  // This indents the block in its document, so it isn't part of the code.
+  margin: Int,  // These columns indent the block in its document, so they aren't part of the code.
   marks: Text,
   pub readonly language: Text,
 }
-  claim is_all_blanks(@margin)
+  claim @margin >= 0
 
 pub fn parse_fence(line: Str) -> Fence? {
   margin = margin_of(line)
@@ -19,14 +19,14 @@ pub fn parse_fence(line: Str) -> Fence? {
   is_inline_code = marks.starts_with("`") and info.has('`')
   if marks.size < 3 or is_inline_code { return none }
 
-  Fence { margin, marks, language: (info.words().first() else "").lower_ascii() }
+  Fence { margin: width_of(margin), marks, language: (info.words().first() else "").lower_ascii() }
 }
 
 pub fn Fence.is_closed_by(self, line: Str) -> Bool {
   marks = line.trim()
   marks.starts_with(@marks)
     and marks.bytes.all(mark => mark == marks[0])
-    and @is_level_with(indent_of(line))
+    and @is_level_with(width_of(indent_of(line)))
 }
 
 // Whether the line seems to begin a block whose closing fence would close this one too. A block
@@ -38,30 +38,36 @@ pub fn Fence.is_interrupted_by(self, line: Str) -> Bool {
     and @is_level_with(next.margin)
 }
 
-fn Fence.is_level_with(self, indent: Str) -> Bool {
-  width_of(indent) <= width_of(@margin) + max_closing_indent
-}
+fn Fence.is_level_with(self, indent: Int) -> Bool { indent <= @margin + max_closing_indent }
 
+// A tab that reaches past the margin is kept, since a makefile needs it.
 pub fn Fence.without_margin(self, line: Str) -> Str {
   from line
 
-  // Only blanks are removed, and no more than the margin has.
-  claim line.ends_with(result) and is_all_blanks(line.bytes[..line.size - result.size])
-  claim line.size - result.size <= @margin.size
-  claim if line.starts_with(@margin) { line == @margin + result }
+  spec removed = line.bytes[..line.size - result.size]
 
-  // No blank is left in the margin's columns, whether it's a space or a tab.
+  // Only blanks in the margin's columns are removed.
+  claim line.ends_with(result) and is_all_blanks(removed) and columns_in(removed) <= @margin
+
+  // No blank is left there, whether it's a space or a tab.
   claim if result.size > 0 and is_all_blanks(result.bytes[..1]) {
-    columns_in(line.bytes[..line.size - result.size + 1]) > columns_in(@margin)
+    columns_in(line.bytes[..removed.size + 1]) > @margin
   }
 
-  line[line.common_prefix(@margin).size..]
+  var size = 0, width = 0
+  while size < line.size and blanks.has(line[size]) and width_after(width, line[size]) <= @margin {
+    invariant 0 <= size <= line.size and is_all_blanks(line.bytes[..size])
+    invariant width == columns_in(line.bytes[..size]) and width <= @margin
+
+    width = width_after(width, line[size])
+    size += 1
+  }
+
+  line[size..]
 }
 
 // A fence can follow the marker of a list item, which counts as so many spaces.
 fn margin_of(line: Str) -> Text {
-  claim is_all_blanks(result)
-
   var margin: Text = indent_of(line)
   for word in line.words() {
     if not is_list_marker(word) { break }
@@ -77,14 +83,22 @@ fn is_list_marker(word: Str) -> Bool {
   if number is some(digits) { digits.to_u64() is not none } else { word is "-" | "*" | "+" }
 }
 
-// Markdown has a tab stop every four columns.
 fn width_of(indent: Str) -> Int {
+  claim result == columns_in(indent.bytes)
+
   var width = 0
-  for blank in indent.bytes {
-    width += if blank == '\t' { 4 - width % 4 } else { 1 }
+  for at, blank in indent.bytes {
+    invariant width == columns_in(indent.bytes[..at])
+
+    width = width_after(width, blank)
   }
 
   width
+}
+
+// Markdown has a tab stop every four columns.
+fn width_after(width: Int, blank: u8) -> Int {
+  width + if blank == '\t' { 4 - width % 4 } else { 1 }
 }
 
 // The claims above are written in terms of this definition, which is never compiled.

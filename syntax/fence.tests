@@ -1,6 +1,6 @@
 test "three backticks or tildes open a block" {
-  expect parse_fence("```") == Fence { margin: "", marks: "```", language: "" }
-  expect parse_fence("  ~~~~ C title") == Fence { margin: "  ", marks: "~~~~", language: "c" }
+  expect parse_fence("```") == Fence { margin: 0, marks: "```", language: "" }
+  expect parse_fence("  ~~~~ C title") == Fence { margin: 2, marks: "~~~~", language: "c" }
 }
 
 test "prose doesn't open a block" {
@@ -8,8 +8,8 @@ test "prose doesn't open a block" {
 }
 
 test "a list item's marker is part of the margin" {
-  expect parse_fence("- ```c")?.margin == "  "
-  expect parse_fence(" 12. * ```c")?.margin == "       "
+  expect parse_fence("- ```c")?.margin == 2
+  expect parse_fence(" 12. * ```c")?.margin == 7
 }
 
 test "a block is closed by at least as many of the same marks" {
@@ -28,5 +28,7 @@ test "only the margin is removed from a line" {
 }
 
 test "any line can be tried as a fence" (line: Text) {
-  if parse_fence(line) is some(fence) { expect fence.is_closed_by(fence.margin + fence.marks) }
+  if parse_fence(line) is some(fence) {
+    expect fence.is_closed_by(" ".repeat(fence.margin) + fence.marks)
+  }
 }
