@@ -145,3 +145,7 @@ test "a block's code is the same however each of its lines spells the margin" {
   text = "{opening}```\n{each(margins)}<<a>>=\n{each(margins)}{code}\n{each(margins)}```"
   expect contents(text) == [:code(code)]
 }
+
+test "a header that's written as a block's heading isn't lost" {
+  expect refusal("Prose\n### <<a>>+=\n```\nx\n```") == (2, :misplaced_header)
+}
