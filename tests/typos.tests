@@ -80,3 +80,22 @@ test "a document is refused if any of its blocks has lost its closing fence" {
   text = start + block.cut_last('\n').0 + rest
   expect tangle.parse([Document { name: "a.md", text }]) fails InvalidDocument { .. }
 }
+
+test "a header that has only markup around it is never taken for prose" {
+  start = "```\n<<file: f>>=\n<<a>>\n```\n```\n<<a>>=\n```\n"
+  container = each("", "> ", "- ", "12. ", "### ", "\u{a0}\u{a0}", "Prose\r")
+  (opening, closing) = each(
+    ("", ""),
+    ("", ":"),
+    ("", "\u{a0}"),
+    ("**", "**"),
+    ("_", "_"),
+    ("<!-- ", " -->"),
+    ("<!-- ", ""),
+    ("<pre class=\"c\"><code>", ""),
+    ("<b>", "</b>"),
+  )
+
+  line = "{container}{opening}<<a>>{each("+=", " :=")}{closing}"
+  expect is_built_or_reported("{start}{line}\n```\nneedle\n```\n")
+}
