@@ -1,4 +1,5 @@
 // Recognizes the lines that have a meaning in a chunk's block: headers and references.
+import unicode
 import ./roots { path_in }
 
 pub const blanks = ascii_set(" \t")
@@ -66,6 +67,25 @@ fn is_bit_string(text: Str) -> Bool {
 pub fn ends_with_header(line: Str) -> Bool {
   line.bytes.find_bytes("<<") is some(start)
     and parse_header(line[start..].trim_end_chars(comment_ends)) is not none
+}
+
+// Returns the part of a line of prose that may be a header, if all the rest is markup, as in
+// ### <<a>>= or <b><<a>>=</b>. Words or backticks around a header make it only a mention.
+pub fn without_markup(line: Str) -> Str {
+  start = line.bytes.find_bytes("<<") else return line
+  after_name = line[start..].cut_last_text(">>").1 else return line
+  after = after_name.cut('=').1 else return line
+  if is_markup(line[..start]) and is_markup(after) {
+    line[start..line.size - after.size]
+  } else {
+    line
+  }
+}
+
+// Whether the text has no backtick, and no letter outside an HTML tag.
+fn is_markup(text: Str) -> Bool {
+  not text.has('`')
+    and not text.split('>').any(part => part.cut('<').0.chars.any(unicode.is_letter))
 }
 
 pub fn parse_content(line: Str) -> Content {

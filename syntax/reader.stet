@@ -4,7 +4,7 @@ import ./fence { Fence, parse_fence }
 import ./marker { parse_marker, resembles_marker_at }
 import ./notation {
   Content, Operator, ends_with_header, lacks_operator, parse_content, parse_header,
-  resembles_header,
+  resembles_header, without_markup,
 }
 import ./roots { is_safe_path, path_in }
 
@@ -16,8 +16,6 @@ pub data Piece { name: Text, operator: Operator, place: Place, lines: List<Line>
 pub data Line { place: Place, content: Content }
 
 type Reader { name: Str, lines: List<Str> }
-
-const quote_marks = ascii_set("> \t")
 
 pub fn read_entries(document: Document) -> List<Entry> fails InvalidDocument {
   spec lines = document.text.lines()
@@ -74,11 +72,11 @@ fn Reader.read_prose(self, at: Int) -> Text? {
   // Ignoring a mistyped marker would put its step's code into the step before.
   if resembles_marker_at(@lines, at) { fail @invalid(at, :malformed_step) }
 
-  @refuse_header(at, line.trim_start_chars(quote_marks))
+  @refuse_header(at, without_markup(line))
 
   // A CR alone doesn't end a line here, so a whole chunk could hide in this one.
   if line.has('\r') {
-    for part in line.split('\r') { @refuse_header(at, part) }
+    for part in line.split('\r') { @refuse_header(at, without_markup(part)) }
   }
 
   none
@@ -228,9 +226,7 @@ spec fn is_meant_as_marker(lines: [Str], at: Int) -> Bool {
   0 <= at < lines.size and (parse_marker(lines[at]) is not none or resembles_marker_at(lines, at))
 }
 
-spec fn is_stray_header(line: Str) -> Bool {
-  parse_header(line.trim_start_chars(quote_marks)) is not none
-}
+spec fn is_stray_header(line: Str) -> Bool { parse_header(without_markup(line)) is not none }
 
 // A block's first line only has to resemble a header. Later ones don't count in a block of
 // Markdown.

@@ -149,3 +149,8 @@ test "a block's code is the same however each of its lines spells the margin" {
 test "a header that's written as a block's heading isn't lost" {
   expect refusal("Prose\n### <<a>>+=\n```\nx\n```") == (2, :misplaced_header)
 }
+
+test "prose can mention a header" {
+  line = each("Add to it with <<a>>+=", "<<a>>+= adds.", "- `<<a>>+=`", "| <<a>>= | Define |")
+  expect entries_in(line).is_empty()
+}
