@@ -83,3 +83,8 @@ test "max_bytes stops a document that doubles a hundred times" {
   blocks = doubling + ["<<100>>=\n", "<<file: f>>=\n<<0>>"]
   expect latest_of(blocks.map(block => block[..])).files(max_bytes: 10_000) fails TooLarge { .. }
 }
+
+test "a no-break space beside a reference or a path doesn't change what's built" {
+  files = latest_of(["<<file:\u{a0}f>>=\n<<a>>\n<<a>>\u{a0}", "<<a>>=\nx"]).files()
+  expect files.map(file => "{file.path}={file.text}") == ["f=x\nx\n"]
+}
