@@ -99,3 +99,22 @@ test "a header that has only markup around it is never taken for prose" {
   line = "{container}{opening}<<a>>{each("+=", " :=")}{closing}"
   expect is_built_or_reported("{start}{line}\n```\nneedle\n```\n")
 }
+
+test "no space that can't be seen changes what a line of notation means" {
+  spaces = List
+    .filled_by(0x10000, n => Char.of(u32(n)))
+    .filter_map(char => char.map(known => "{known}"))
+    .filter(char => char.is_blank() and not "\n\r".contains(char))
+
+  // A space goes in place of one of the dots, or of the ~, which is the reference's indentation.
+  template =
+    "<!-- step:.one.-->\n```\n.<<.file:.f.>>.=.\n~<<.a.>>.\n~@<<a>>\n```\n```\n<<a>>=\nx\n```"
+  for space in spaces {
+    for at in 0..template.size {
+      if template[at] != '.' { continue }
+      text = "{template[..at]}{space}{template[at + 1..]}".replace(".", "").replace("~", space)
+      files = tangle.parse([Document { name: "a.md", text }]).at_step("one").files()
+      expect files.map(file => "{file.path}={file.text}") == ["f={space}x\n{space}<<a>>\n"]
+    }
+  }
+}
