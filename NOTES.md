@@ -21,7 +21,7 @@ SPEC.md leaves these open. Each says what the package does for now.
 7. A document can't name a file outside the folder that I write to.
 
 ## Other rules that a user would notice
-- Names are case-sensitive, but spacing doesn't count: `<< read  input >>` is `<<read input>>`. The same goes for a root's path, and for a step's name in its marker.
+- Names are case-sensitive, but spacing doesn't count: `<< read  input >>` is `<<read input>>`. The same goes for a root's path, and for a step's name in its marker. A no-break or other Unicode space counts as spacing at the ends of a name or a line, and as indentation, but inside a name it's part of the name.
 - A name can't be blank, begin with `<`, or hold `<<` or `>>`. A line such as `<<<a>>>` is plain code.
 - A root's path is refused if it has a backslash, a colon, a control character, or a part that's empty or only dots and spaces. `<<file::open>>` isn't a root.
 - Every output line ends with LF, even if the document has CR LF. A chunk whose lines end with CR alone is refused. An empty chunk leaves no line.

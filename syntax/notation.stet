@@ -3,6 +3,7 @@ import unicode
 import ./roots { path_in }
 
 pub const blanks = ascii_set(" \t")
+const content_starts = ascii_set("<@")
 const comment_ends = ascii_set("*/->)} \t")
 
 pub table Operator | symbol: Str {
@@ -18,10 +19,10 @@ pub data Header { name: Text, operator: Operator }
 pub type Content = code(Text) | reference(indent: Text, name: Text)
 
 pub fn parse_header(line: Str) -> Header? {
-  trimmed = line.trim()
+  text = trimmed(line)
   for operator in Operator.all {
-    bracketed = trimmed.strip_suffix(operator.symbol) else continue
-    if parse_name(bracketed.trim_end()) is some(name) { return Header { name, operator } }
+    bracketed = text.strip_suffix(operator.symbol) else continue
+    if parse_name(trimmed(bracketed)) is some(name) { return Header { name, operator } }
   }
 
   none
@@ -30,7 +31,7 @@ pub fn parse_header(line: Str) -> Header? {
 // Whether the line was probably meant as a header, even if it has no name, has code after it, or
 // has a mistake in its brackets or its operator.
 pub fn resembles_header(line: Str) -> Bool {
-  text = line.trim()
+  text = trimmed(line)
   if not text.starts_with("<<") {
     return text.first_chars(2).has('<')
       and Operator.all.any(operator => text.ends_with(">{operator.symbol}"))
@@ -43,7 +44,7 @@ pub fn resembles_header(line: Str) -> Bool {
 
 // Whether the line would be a header if it had an operator, perhaps in place of its last character.
 pub fn lacks_operator(line: Str) -> Bool {
-  text = line.trim()
+  text = trimmed(line)
   (_, after) = text.cut_last_text(">>")
   text.starts_with("<<")
     and after is some(rest)
@@ -89,15 +90,23 @@ fn is_markup(text: Str) -> Bool {
 }
 
 pub fn parse_content(line: Str) -> Content {
-  // A reference has all the blanks before its brackets, and code loses at most an escaping @.
+  // A reference has all the spaces before its brackets, and code loses at most an escaping @.
   claim match result {
-    :reference(indent, _) => is_all_blanks(indent) and line.starts_with(indent + "<<")
-    :code(text) => text == line or is_unescaped(text, line, indent_of(line).size)
+    :reference(indent, _) => indent.is_blank() and line.starts_with(indent + "<<")
+    :code(text) => text == line
+      or (line.bytes.find_in(content_starts) is some(at)
+        and line[..at].is_blank()
+        and is_unescaped(text, line, at))
   }
 
-  indent = indent_of(line)
-  rest = line[indent.size..]
-  if parse_name(rest.trim_end()) is some(name) { return :reference(indent, name) }
+  start = line.bytes.find_in(content_starts) else return :code(line)
+  indent = line[..start]
+  rest = line[start..]
+  if not indent.is_blank() { return :code(line) }
+  if rest.starts_with("<<") and parse_name(trimmed(rest)) is some(name) {
+    return :reference(indent, name)
+  }
+
   if is_escaped(rest) { :code("{indent}{rest[1..]}") } else { :code(line) }
 }
 
@@ -108,7 +117,7 @@ fn is_escaped(text: Str) -> Bool {
   bare = text.trim_start_chars("@")
   text.starts_with("@")
     and bare.starts_with("<<")
-    and (parse_name(bare.trim_end()) is not none or parse_header(bare) is not none)
+    and (parse_name(trimmed(bare)) is not none or parse_header(bare) is not none)
 }
 
 // Reads <<name>>. Spacing doesn't count, so that names which look alike are the same name.
@@ -120,10 +129,18 @@ fn parse_name(text: Str) -> Text? {
 
   name = single_spaced(inside)
   if name.is_empty() { return none }
-  if path_in(name) is some(path) { "file: {path}" } else { name }
+  if path_in(name) is some(path) { "file: {trimmed(path)}" } else { name }
 }
 
-pub fn single_spaced(text: Str) -> Text { text.words().list().join(" ") }
+pub fn single_spaced(text: Str) -> Text { trimmed(text).words().list().join(" ") }
+
+// Text that's pasted from a web page often has no-break spaces, or ones that have no width.
+fn trimmed(text: Str) -> Str {
+  unicode.trim_where(
+    text,
+    c => c.is_space() or c is '\u{200b}'..='\u{200d}' | '\u{2060}' | '\u{feff}',
+  )
+}
 
 // The claims above are written in terms of these definitions, which are never compiled.
 
