@@ -154,3 +154,8 @@ test "prose can mention a header" {
   line = each("Add to it with <<a>>+=", "<<a>>+= adds.", "- `<<a>>+=`", "| <<a>>= | Define |")
   expect entries_in(line).is_empty()
 }
+
+test "a marker isn't lost on a fence's line, or between two spans of code" {
+  expect refusal("```c <!-- step: two -->\n<<a>>=\nx\n```") == (1, :malformed_step)
+  expect refusal("`main`<!-- step: two --> calls `greet`.") == (1, :malformed_step)
+}
