@@ -34,7 +34,7 @@ pub fn resembles_marker_at(lines: [Str], at: Int) -> Bool {
 
 // Whether the text was probably meant as a marker, even if it has no name, shares its line or is
 // mistyped. Prose can mention one between backticks.
-fn resembles_marker(text: Str) -> Bool {
+pub fn resembles_marker(text: Str) -> Bool {
   parts = text.split_text("<!")
   for at in 1..parts.size {
     is_mention = parts[at - 1].ends_with("`") and parts[at].has('`')

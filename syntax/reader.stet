@@ -1,7 +1,7 @@
 // Reads what one document says, in order, without looking at what its names refer to.
 import ./document { Document, InvalidDocument, Place, Reason }
 import ./fence { Fence, parse_fence }
-import ./marker { parse_marker, resembles_marker_at }
+import ./marker { parse_marker, resembles_marker, resembles_marker_at }
 import ./notation {
   Content, Operator, ends_with_header, lacks_operator, parse_content, parse_header,
   resembles_header, without_markup,
@@ -217,8 +217,10 @@ spec fn needs_entry(lines: [Str], at: Int) -> Bool {
   } else if is_prose(lines, at) {
     is_meant_as_marker(lines, at) or is_stray_header(lines[at])
   } else {
-    // No entry is ever on an opening fence's line, so a header there has to be refused.
-    0 <= at < lines.size and opening_before(lines, at) is none and ends_with_header(lines[at])
+    // No entry is ever on an opening fence's line, so a header or a marker there has to be refused.
+    0 <= at < lines.size
+      and opening_before(lines, at) is none
+      and (ends_with_header(lines[at]) or resembles_marker(lines[at]))
   }
 }
 

@@ -118,3 +118,16 @@ test "no space that can't be seen changes what a line of notation means" {
     }
   }
 }
+
+test "a marker ends its step or is refused, whatever shares its line" {
+  marker = "<!-- step: two -->"
+  spans: List<Str> = ["", "Prose ", "`a`", "`a()` and ``b``", "<!-- note -->"]
+  expect ends_the_step("{each("", "# ", "> ", "- ")}{each(spans)}{marker}{each(spans)}")
+}
+
+test "so does one on a line with a fence" {
+  marker = "<!-- step: two -->"
+  fence = each("```", "~~~")
+  opening = "{each("", "- ")}{fence}{each("", "c ", "markdown ")}"
+  expect ends_the_step(each("{opening}{marker}\n{fence}", "{opening}\n{fence}{marker}"))
+}
