@@ -30,7 +30,7 @@ SPEC.md leaves these open. Each says what the package does for now.
 - A block is refused as never closed if it holds a line such as ` ```c `, whose fence is as long as its own and isn't indented four columns further. To hold such a line, give the block a longer fence.
 - Blank lines may come before a header. A block that's never closed is refused, and so is one whose first line is almost a header, such as `# <<a>>=`, `<<a>> += y`, `<<a>>+` or `<<a>+=`. That goes for a `markdown` block too, unless the line only ends with a header, as the first of those does.
 - A header in the prose is refused if its line has nothing else but markup, as in `### <<a>>+=` or `<!-- <<a>>= -->`. One that's in a sentence or between backticks is only a mention.
-- A step's marker needs one line to itself. One that shares its line, takes several or is mistyped is refused, unless it's mentioned between backticks. In a code block, it's only code.
+- A step's marker needs one line to itself. One that shares its line, even with a fence, takes several or is mistyped is refused, unless it's mentioned at the start of a span in backticks. In a fenced block, it's only code.
 - Two documents can't have the same name, and nor can two steps.
 - A replacement has to come after its chunk's definition.
 - A document that's refused has only one fault reported, and no step can be built from its book.

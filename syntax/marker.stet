@@ -36,13 +36,20 @@ pub fn resembles_marker_at(lines: [Str], at: Int) -> Bool {
 // mistyped. Prose can mention one between backticks.
 pub fn resembles_marker(text: Str) -> Bool {
   parts = text.split_text("<!")
+  var is_in_span = false
   for at in 1..parts.size {
-    is_mention = parts[at - 1].ends_with("`") and parts[at].has('`')
+    if count_backtick_runs(parts[at - 1]) % 2 == 1 { is_in_span = not is_in_span }
+    is_mention = is_in_span and parts[at - 1].ends_with("`") and parts[at].has('`')
     (comment, _) = parts[at].trim_prefix("--").cut_text("->")
     if not is_mention and names_a_step(comment) { return true }
   }
 
   has_mistyped_opening(text.trim())
+}
+
+// Each run begins a span of code, or ends one.
+fn count_backtick_runs(text: Str) -> Int {
+  text.bytes.chunks_by(byte => byte == '`').count(run => run[0] == '`')
 }
 
 // As in <-- step: name -->

@@ -3,7 +3,8 @@ test "a marker names a step" {
 }
 
 test "other comments, and mentions of a marker, are only prose" {
-  line = each("", "<!-- step through this -->", "Write `<!-- step: a -->` first.", "<!-- éééé -->")
+  mention = each("Write `<!-- step: a -->` first.", "`a`, ``<!-- step: a -->``, `<!-- step: b -->`")
+  line = each("", "<!-- step through this -->", mention, "<!-- éééé -->")
   expect parse_marker(line) is none and not resembles_marker(line)
 }
 

@@ -45,6 +45,7 @@ pub fn read_entries(document: Document) -> List<Entry> fails InvalidDocument {
 
     if parse_fence(reader.lines[at]) is some(fence) {
       if ends_with_header(reader.lines[at]) { fail reader.invalid(at, :misplaced_header) }
+      if resembles_marker(reader.lines[at]) { fail reader.invalid(at, :malformed_step) }
       end = reader.find_closing(fence, at)
       proof block_lasts(lines, fence, at, end)
       if reader.read_block(fence, at + 1, end) is some(piece) { entries.push(:piece(piece)) }
