@@ -159,3 +159,7 @@ test "a marker isn't lost on a fence's line, or between two spans of code" {
   expect refusal("```c <!-- step: two -->\n<<a>>=\nx\n```") == (1, :malformed_step)
   expect refusal("`main`<!-- step: two --> calls `greet`.") == (1, :malformed_step)
 }
+
+test "a marker that has lost its colon is refused, even if its name has several words" {
+  expect refusal("Prose\n<!-- step read input -->") == (2, :malformed_step)
+}
