@@ -50,7 +50,12 @@ fn ends_the_step(marker: Str) -> Bool {
 }
 
 test "no slip in a marker puts its blocks into the step before" {
-  marker = each("<!-- step: two -->", "<!--step:2-->", "<!-- Step: größe -->")
+  marker = each(
+    "<!-- step: two -->",
+    "<!--step:2-->",
+    "<!-- Step: größe -->",
+    "<!-- step: read the input -->",
+  )
   expect slips_in(marker).filter(slip => not ends_the_step(slip)) == []
 }
 
