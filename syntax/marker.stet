@@ -59,7 +59,7 @@ fn has_mistyped_opening(text: Str) -> Bool {
   rest is not none and opening.has('-')
 }
 
-// This is true of "step : two", "step two" and "stpe: two", but not of "step through this".
+// This is true of "step : two", "step read input" and "stpe: two", but not of "steps to take".
 fn names_a_step(comment: Str) -> Bool {
   text = from_first_letter(comment).trim_end_chars("-").lower_ascii()
   after = text.strip_prefix("step") else return [-1, 0, 1].any(
@@ -69,8 +69,8 @@ fn names_a_step(comment: Str) -> Bool {
   // One more letter may be a slip, but two make another word, such as "stepper".
   rest = if starts_with_letter(after) { after[after.first_chars(1).size..] } else { after }
   words = rest.words_n(2)
-  not starts_with_letter(rest)
-    and (words.size < 2 or not starts_with_letter(words[0]) or words[0].has(':'))
+  is_phrase = words.size == 2 and starts_with_letter(words[0]) and not words[0].has(':')
+  not starts_with_letter(rest) and not (after.starts_with("s") and is_phrase)
 }
 
 fn from_first_letter(text: Str) -> Str {

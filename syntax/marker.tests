@@ -4,7 +4,7 @@ test "a marker names a step" {
 
 test "other comments, and mentions of a marker, are only prose" {
   mention = each("Write `<!-- step: a -->` first.", "`a`, ``<!-- step: a -->``, `<!-- step: b -->`")
-  line = each("", "<!-- step through this -->", mention, "<!-- éééé -->")
+  line = each("", "<!-- go through this -->", mention, "<!-- éééé -->")
   expect parse_marker(line) is none and not resembles_marker(line)
 }
 
@@ -19,6 +19,7 @@ test "so does one that's mistyped" {
     "<!-- step : two -->",
     "<!--- step: two --->",
     "<!-- step two -->",
+    "<!-- step through this -->",
     "<!-- Step 2: the end -->",
     "<!-- step two: the end -->",
     "<!-- stpe: two -->",
@@ -38,7 +39,7 @@ test "a comment that's about something else doesn't" {
 
 test "a comment is followed onto later lines, up to its end" {
   expect resembles_marker_at(["<!--", "", "step: two", "-->"], 0)
-  expect not resembles_marker_at(["<!--", "step", "through this", "-->"], 0)
+  expect not resembles_marker_at(["<!--", "steps", "to take", "-->"], 0)
   expect not resembles_marker_at(["<!--", "-->", "Step 2: the end"], 0)
   expect not resembles_marker_at(["<!--", "```", "<<step two>>="], 0)
   expect not resembles_marker_at(["A comment begins with <!--", "<!-- step: two -->"], 0)

@@ -23,7 +23,7 @@ const code: List<Text> = ["", "x", "y = 1 ", "ü", "a << b >> c", "f(<<a>>)", "<
 
 const prose: List<Text> = [
   "Prose about <<a>>.",
-  "<!--\nstep through this\n-->",
+  "<!--\nsteps to take\n-->",
   "```sh\nmake\n<<a>>\n```",
   "```markdown\n# Title\n```",
   "`````markdown\n<!-- step: 1 -->\n```c\n<<a>>=\n```\n`````",
