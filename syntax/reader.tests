@@ -163,3 +163,11 @@ test "a marker isn't lost on a fence's line, or between two spans of code" {
 test "a marker that has lost its colon is refused, even if its name has several words" {
   expect refusal("Prose\n<!-- step read input -->") == (2, :malformed_step)
 }
+
+test "a header that has lost its operator is refused, even if its name has a number and a colon" {
+  expect refusal("```\n<<{each("phase 1: setup", "Vec3::new")}>>\nx\n```") == (2, :malformed_header)
+}
+
+test "an illustration can begin with a bit string of numbers" {
+  expect read_text("```\n{each("<<1, 2>>", "<<0:8>>")}\nx\n```").is_empty()
+}
