@@ -136,3 +136,10 @@ test "so does one on a line with a fence" {
   opening = "{each("", "- ")}{fence}{each("", "c ", "markdown ")}"
   expect ends_the_step(each("{opening}{marker}\n{fence}", "{opening}\n{fence}{marker}"))
 }
+
+test "a forgotten operator never loses the code of a chunk whose name has a letter" {
+  parts: List<Str> = ["", "a", "é", "1", " ", ":", ",", "binary"]
+  name = "{each(parts)}{each(parts)}{each(parts)}{each("b", "b 2", "2: b")}"
+  start = "```\n<<file: f>>=\n<<{name}>>\n```\n```\n<<{name}>>=\n```\n"
+  expect is_built_or_reported("{start}```\n<<{name}>>\nneedle\n```\n")
+}
