@@ -52,12 +52,13 @@ pub fn lacks_operator(line: Str) -> Bool {
     and not is_bit_string(text)
 }
 
-// Erlang and Elixir have lines such as <<1, 2>> and <<Size:8, Rest/binary>> = Packet.
+// Erlang and Elixir have lines such as <<1, 2>> and <<Size:8, Rest/binary>> = Packet. One that
+// stands alone and has a letter may well be a name, such as <<phase 1: setup>>.
 fn is_bit_string(text: Str) -> Bool {
   (inside, after) = text.trim_prefix("<<").cut_text(">>")
   has_sizes = inside.bytes.any(byte => byte.is_digit()) or inside.ends_with("binary")
   after is some(rest)
-    and (rest is "" | "." or rest.starts_with(" = "))
+    and (rest == "." or rest.starts_with(" = ") or (rest == "" and not has_letter(inside)))
     and (inside.has(':') or inside.has(','))
     and has_sizes
     and path_in(inside.trim_start()) is none
@@ -85,9 +86,10 @@ pub fn without_markup(line: Str) -> Str {
 
 // Whether the text has no backtick, and no letter outside an HTML tag.
 fn is_markup(text: Str) -> Bool {
-  not text.has('`')
-    and not text.split('>').any(part => part.cut('<').0.chars.any(unicode.is_letter))
+  not text.has('`') and not text.split('>').any(part => has_letter(part.cut('<').0))
 }
+
+fn has_letter(text: Str) -> Bool { text.chars.any(unicode.is_letter) }
 
 pub fn parse_content(line: Str) -> Content {
   // A reference has all the spaces before its brackets, and code loses at most an escaping @.
