@@ -171,3 +171,7 @@ test "a header that has lost its operator is refused, even if its name has a num
 test "an illustration can begin with a bit string of numbers" {
   expect read_text("```\n{each("<<1, 2>>", "<<0:8>>")}\nx\n```").is_empty()
 }
+
+test "a chunk is refused if only some of its lines end with CR alone" {
+  expect refusal("```\n<<a>>=\nx\ry\r<<b>>\n```")?.0 == 3
+}
