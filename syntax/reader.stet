@@ -33,6 +33,11 @@ pub fn read_entries(document: Document) -> List<Entry> fails InvalidDocument {
 
   claim if succeeds { are_in_order(result) }
 
+  // What's read as one line is one line to Markdown too.
+  claim if succeeds {
+    every line in lines { not line.has('\r') }
+  }
+
   reader = Reader { name: document.name, lines: document.text.lines() }
   var entries = List<Entry>(), at = 0
   while at < reader.lines.size {

@@ -48,3 +48,14 @@ test "nothing in a later step changes an earlier one" (scraps: List<Scrap>) {
   book = tangle.parse([Document { name: "a.md", text }]) catch _ { return }
   expect book.at_step("a").files() == files_of(earlier)
 }
+
+test "whichever lines end with CR alone, the files are the same or the document is refused" {
+  text = "```\n<<file: f>>=\n  <<a>>\n```\n```sh\nmake\n```\n```\n<<a>>=\nx\ny\n```\n"
+  lines = text.lines()
+  first = each(0..lines.size)
+  end = each(first + 1..=lines.size)
+  mixed =
+    List.filled_by(lines.size, at => "{lines[at]}{if first <= at < end { "\r" } else { "\n" }}")
+  files = files_of(mixed.join("")) catch _ { return }
+  expect files.map(file => file.text) == ["  x\n  y\n"]
+}
