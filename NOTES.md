@@ -24,7 +24,7 @@ SPEC.md leaves these open. Each says what the package does for now.
 - Names are case-sensitive, but spacing doesn't count: `<< read  input >>` is `<<read input>>`. The same goes for a root's path, and for a step's name in its marker. A no-break or other Unicode space counts as spacing at the ends of a name or a line, and as indentation, but inside a name it's part of the name.
 - A name can't be blank, begin with `<`, or hold `<<` or `>>`. A line such as `<<<a>>>` is plain code.
 - A root's path is refused if it has a backslash, a colon, a control character, or a part that's empty or only dots and spaces. `<<file::open>>` isn't a root.
-- Every output line ends with LF, even if the document has CR LF. A chunk whose lines end with CR alone is refused. An empty chunk leaves no line.
+- Every output line ends with LF, even if the document has CR LF. A document that has a CR alone is refused. An empty chunk leaves no line.
 - Tabs and spaces in indentation are copied as they are. The indentation of a block's own fence, as in a list item, is removed first. That's counted in columns, with a tab stop every four, and a tab that reaches past the fence's column is kept.
 - A fence counts at any indentation, and inside an HTML comment, which is a way to hide a chunk from readers. A chunk in a block quote is refused.
 - A block is refused as never closed if it holds a line such as ` ```c `, whose fence is as long as its own and isn't indented four columns further. To hold such a line, give the block a longer fence.

@@ -17,6 +17,7 @@ pub type Reason =
   | malformed_header
   | misplaced_header
   | malformed_step
+  | lone_cr
   | unsafe_path(path: Text)
   | duplicate_document
   | duplicate_step(name: Text, first: Place)
@@ -34,6 +35,7 @@ fn explain(reason: Reason) -> Text {
     :malformed_header => "a chunk's header is <<name>> and then =, += or :=, on a line to itself"
     :misplaced_header => "a chunk's header has to be the first line of a fenced code block"
     :malformed_step => "a step's marker is <!-- step: name -->, on a line to itself"
+    :lone_cr => "a line has to end with LF or CR LF, and this one has a CR alone"
     :unsafe_path(path) => "\"{path}\" isn't a plain relative path, such as src/main.c"
     :duplicate_document => "an earlier document has the same name"
     :duplicate_step(name, first) => "the step \"{name}\" already began at {first}"

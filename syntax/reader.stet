@@ -39,6 +39,8 @@ pub fn read_entries(document: Document) -> List<Entry> fails InvalidDocument {
   }
 
   reader = Reader { name: document.name, lines: document.text.lines() }
+  reader.check_line_endings()
+
   var entries = List<Entry>(), at = 0
   while at < reader.lines.size {
     invariant 0 <= at <= lines.size and opening_before(lines, at) is none
@@ -65,6 +67,12 @@ pub fn read_entries(document: Document) -> List<Entry> fails InvalidDocument {
   entries
 }
 
+// A CR alone ends a line in Markdown, but not here. So code could miss its indentation, and a whole
+// chunk could hide in one line.
+fn Reader.check_line_endings(self) {
+  if @lines.find_where(line => line.has('\r')) is some(at) { fail @invalid(at, :lone_cr) }
+}
+
 // Returns the name of the step that this line begins, if any.
 fn Reader.read_prose(self, at: Int) -> Text? {
   claim if succeeds { result == parse_marker(@lines[at]) }
@@ -79,12 +87,6 @@ fn Reader.read_prose(self, at: Int) -> Text? {
   if resembles_marker_at(@lines, at) { fail @invalid(at, :malformed_step) }
 
   @refuse_header(at, without_markup(line))
-
-  // A CR alone doesn't end a line here, so a whole chunk could hide in this one.
-  if line.has('\r') {
-    for part in line.split('\r') { @refuse_header(at, without_markup(part)) }
-  }
-
   none
 }
 

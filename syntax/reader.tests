@@ -131,7 +131,7 @@ test "a header that's written as other tools have it isn't lost" {
 }
 
 test "a document whose lines end with CR alone isn't taken for one line of prose" {
-  expect refusal("Prose\r```\r<<a>>=\rx\r```\r") == (1, :misplaced_header)
+  expect refusal("Prose\r```\r<<a>>=\rx\r```\r") == (1, :lone_cr)
 }
 
 test "a block in a list that's indented with tabs loses the list's indentation" {
@@ -173,5 +173,5 @@ test "an illustration can begin with a bit string of numbers" {
 }
 
 test "a chunk is refused if only some of its lines end with CR alone" {
-  expect refusal("```\n<<a>>=\nx\ry\r<<b>>\n```")?.0 == 3
+  expect refusal("```\n<<a>>=\nx\ry\r<<b>>\n```") == (3, :lone_cr)
 }

@@ -1,5 +1,5 @@
 // Tries documents that nobody would mean to write.
-import tangle { Document, File }
+import tangle { Document, File, InvalidDocument, Place }
 
 table Scrap        | text: Str {
   fence            | "```"
@@ -49,13 +49,13 @@ test "nothing in a later step changes an earlier one" (scraps: List<Scrap>) {
   expect book.at_step("a").files() == files_of(earlier)
 }
 
-test "whichever lines end with CR alone, the files are the same or the document is refused" {
+test "whichever lines end with CR alone, the document is refused at the first" {
   text = "```\n<<file: f>>=\n  <<a>>\n```\n```sh\nmake\n```\n```\n<<a>>=\nx\ny\n```\n"
   lines = text.lines()
   first = each(0..lines.size)
   end = each(first + 1..=lines.size)
   mixed =
     List.filled_by(lines.size, at => "{lines[at]}{if first <= at < end { "\r" } else { "\n" }}")
-  files = files_of(mixed.join("")) catch _ { return }
-  expect files.map(file => file.text) == ["  x\n  y\n"]
+  place = Place { document: "a.md", line: first + 1 }
+  expect files_of(mixed.join("")) fails InvalidDocument { place, reason: :lone_cr }
 }
