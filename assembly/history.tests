@@ -52,3 +52,7 @@ test "two steps can't share a name" {
   first = Place { document: "a.md", line: 1 }
   expect refusal(["<!-- step: a -->", "<!-- step: a -->"]) == (2, :duplicate_step("a", first))
 }
+
+test "an addition before the first step can wait for a definition in that step" {
+  expect gathered(["<<a>>+=", "<!-- step: one -->", "<<a>>="])["a"] == [1, 0]
+}
