@@ -56,3 +56,24 @@ test "two steps can't share a name" {
 test "an addition before the first step can wait for a definition in that step" {
   expect gathered(["<<a>>+=", "<!-- step: one -->", "<<a>>="])["a"] == [1, 0]
 }
+
+// Whether a version that has these headers can make sense of the chunk.
+fn makes_sense(headers: [Text], name: Str) -> Bool {
+  own = headers.filter_map(header => header.strip_prefix("<<{name}>>"))
+  own.is_empty()
+    or (own.count(operator => operator == "=") == 1
+      and own.first_where(operator => operator != "+=") == "=")
+}
+
+test "a short book is accepted just when each of its versions makes sense" {
+  set_time_limit(120s)
+  items = List.filled_by(5, at => {
+    copy each("<<a>>=", "<<a>>+=", "<<a>>:=", "<<b>>=", "<<b>>+=", "<!-- step: {at} -->")
+  })
+
+  // A version ends at any marker but the first, or with the book.
+  markers = List.filled_by(items.size, at => at).filter(at => items[at].starts_with("<!--"))
+  ends = markers.filter(at => at != markers[0]) + [items.size]
+  is_good = ends.all(end => makes_sense(items[..end], "a") and makes_sense(items[..end], "b"))
+  expect (refusal(items.map(item => item[..])) is none) == is_good
+}
