@@ -6,7 +6,7 @@ SPEC.md leaves these open. Each says what the package does for now.
 - **Should an empty line be indented too?** The spec says "every line", so it is, though that leaves trailing spaces that a linter may dislike.
 - **May a reference share its line with other code?** No. `f(<<arguments>>)` is copied as it stands, because `(a<<8)|(b>>8)` looks just the same. A chunk that's only mentioned in that way is listed as unused.
 - **Which chunks are roots?** Those named `file: PATH`. If every chunk that nothing refers to were a root, none could be unused.
-- **Where does an addition go that's written before its chunk's definition?** After the definition, like any other addition. The definition has to come before that step ends.
+- **Where does an addition go that's written before its chunk's definition?** After the definition, like any other addition. The definition has to come before that step ends, or for an addition that's before every marker, before the first step ends.
 - **Is a block that begins with `<<a>>` an illustration, or a chunk whose `=` was forgotten?** If more lines follow, it's refused, since they'd be lost. An illustration can begin with some other line. An Erlang bit string is taken for code if it has no letter, as in `<<1, 2>>`, or has `.` or ` = ` after it, as in `<<Size:8>> = Packet`. So `<<phase 1: setup>> = x` is missed as a header.
 - **Which comments are mistyped markers?** Those that begin with the word `step`, or are one slip away from `step:`. So `<!-- stop: here -->` and `<!-- step through this -->` are refused, and have to be reworded, since otherwise a lost colon would put a step's code into the step before. `<!-- steps to take -->` is prose, and so is a comment that has `step:` after other words.
 - **Should a root be refused if Windows takes its name for a device, as it does `NUL` or `aux.c`?** It isn't, since those are ordinary names elsewhere. A caller that writes untrusted books on Windows has to check for them, as any caller does for links in its folder.

@@ -47,7 +47,8 @@ pub fn read_history(documents: [Document]) -> History fails InvalidDocument {
           history.add_piece(piece)
         }
         :step(name, place) => {
-          names.end_step()
+          // What comes before the first marker is part of the first step.
+          if not history.steps.is_empty() { names.end_step() }
           history.begin_step(name, place)
         }
       }

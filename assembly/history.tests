@@ -45,7 +45,8 @@ test "two documents can't share a name" {
 }
 
 test "an addition can't wait for a definition in a later step" {
-  expect refusal(["<<a>>+=", "<!-- step: two -->", "<<a>>="]) == (2, :nothing_to_add_to("a"))
+  headers: List<Str> = ["<<a>>+=", "<!-- step: one -->", "<!-- step: two -->", "<<a>>="]
+  expect refusal(headers) == (2, :nothing_to_add_to("a"))
 }
 
 test "two steps can't share a name" {
