@@ -88,3 +88,11 @@ test "a no-break space beside a reference or a path doesn't change what's built"
   files = latest_of(["<<file:\u{a0}f>>=\n<<a>>\n<<a>>\u{a0}", "<<a>>=\nx"]).files()
   expect files.map(file => "{file.path}={file.text}") == ["f=x\nx\n"]
 }
+
+test "max_bytes soon stops a document that doubles a long chain of references" {
+  doubling = List.filled_by(100, n => "<<{n}>>=\n<<{n + 1}>>\n<<{n + 1}>>")
+  chain = List.filled_by(10_000, n => "<<{n + 100}>>=\n<<{n + 101}>>")
+  blocks = doubling + chain + ["<<10100>>=\n", "<<file: f>>=\n<<0>>"]
+  version = latest_of(blocks.map(block => block[..]))
+  expect version.files(max_bytes: 500_000) fails TooLarge { .. }
+}
