@@ -27,3 +27,21 @@ test "empty chunks take no time, however often they're included" {
   blocks = doubling + ["<<100>>=", "<<main>>=\n<<0>>"]
   expect expand_main(blocks.map(block => block[..])).text == ""
 }
+
+// How many parts an expansion visits.
+fn LinkedChunks.work_for(self, chunk: Size) -> Int {
+  @bodies[chunk].sum(part => if part is :insertion(_, target) { 1 + @work_for(target) } else { 1 })
+}
+
+test "however chunks are nested, expansion does a bounded amount of work for each byte" {
+  set_time_limit(120s)
+  blocks = List.filled_by(5, n => {
+    next = "<<{n + 1}>>"
+    "<<{n}>>=\n" + each(next, " {next}", "{next}\n{next}", "\n{next}", "{next}\n<<undefined>>")
+  })
+
+  last = each("<<5>>=", "<<5>>=\n")
+  linker = Linker(Outline(pieces_of(blocks.map(block => block[..]) + [last])))
+  output = try linker.expand("0", 1000)
+  expect linker.chunks.work_for(linker.numbers["0"]) <= 3 * output.text.size
+}
