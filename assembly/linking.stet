@@ -28,7 +28,14 @@ pub fn Linker.new(outline: Outline) -> Linker {
     name = outline.chunks.key_at(at)
     body = linker.link_all(outline.chunks.value_at(at).lines)
     proof output_unfolds(outline, name)
-    linker.numbers[name] = linker.chunks.add(body)
+
+    // A chunk that's only another name for its target shares that one's number. Otherwise each
+    // output line could walk a long chain of them, and max_bytes wouldn't limit the time.
+    linker.numbers[name] = if body is [:insertion("", target)] {
+      target
+    } else {
+      linker.chunks.add(body)
+    }
   }
 
   linker
