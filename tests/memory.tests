@@ -15,3 +15,12 @@ test "a chunk's long name isn't copied for each of its references" {
   root = block("<<file: f>>=", "<<{name}>>")
   expect count_files(root + block("<<{name}>>=", "<<a>>\n".repeat(2000)) + block("<<a>>=", "")) == 1
 }
+
+test "a book that builds takes memory in proportion to its size, whichever name is long" {
+  long = "n".repeat(50_000)
+  (path, parent) = each((long, "p"), ("f", long))
+  (target, is_used) = each(("a", true), ("a", false), ("undefined", false))
+  references = "<<{target}>>\n".repeat(2000)
+  root = block("<<file: {path}>>=", if is_used { "<<{parent}>>\n{references}" } else { "" })
+  expect count_files(root + block("<<{parent}>>=", references) + block("<<a>>=", "")) == 1
+}
