@@ -49,15 +49,18 @@ pub fn target_of(chunks: Map<Text, Chunk>, line: Line) -> Size? {
   chunks.position(name)
 }
 
-pub fn references_in(chunks: Map<Text, Chunk>, number: Int) -> List<Reference> {
+// Returns a chunk's references to chunks that aren't defined.
+pub fn undefined_in(chunks: Map<Text, Chunk>, number: Int) -> List<Reference> {
   claim every reference: Reference {
     result.has(reference)
       == (reference.parent == chunks.key_at(number)
+        and not chunks.has(reference.name)
         and any line in chunks.value_at(number).lines { is_made_by(reference, line) })
   }
 
   chunks.value_at(number).lines.filter_map(line => {
     :reference(_, name) = line.content else return none
+    if chunks.has(name) { return none }
     Reference { parent: chunks.key_at(number), name, place: line.place }
   })
 }

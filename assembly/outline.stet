@@ -2,10 +2,10 @@
 import ../syntax/document { Place }
 import ../syntax/reader { Line, Piece }
 import ../syntax/roots { path_in }
-import ./chunk { Chunk, Circle, Reference, are_chunks_of, chunks_in, references_in, target_of }
+import ./chunk { Chunk, Circle, Reference, are_chunks_of, chunks_in, target_of, undefined_in }
 import ./meaning {
-  has_circle, is_circle, is_defined, is_real, is_root, is_undefined, lines_of, output_of,
-  output_of_line, output_to_depth, refers_to,
+  has_circle, is_circle, is_defined, is_root, is_undefined, lines_of, output_of, output_of_line,
+  output_to_depth, refers_to,
 }
 import ./ordering { is_innermost_first, sort_innermost_first }
 
@@ -92,29 +92,37 @@ pub fn Outline.unused(self) -> List<Unused> {
 pub fn Outline.undefined(self) -> List<Reference> {
   claim every reference: Reference { result.has(reference) == is_undefined(reference, @pieces) }
 
-  var references = List<Reference>()
-  for number in 0..@chunks.size {
-    invariant every reference: Reference {
-      references.has(reference)
-        == (is_real(reference, @pieces)
-          and @chunks.position(reference.parent) is some(at)
-          and at < number)
-    }
-
-    references.append(references_in(@chunks, number))
-  }
-
-  references.retain(reference => not @chunks.has(reference.name))
-  references
+  @list_undefined(is_only_used: false)
 }
 
 // Returns the undefined references that would leave a gap in a file.
 pub fn Outline.gaps(self) -> List<Reference> {
   claim every reference: Reference { result.has(reference) == @is_gap(reference) }
 
-  @undefined().filter(reference => {
-    @is_used[@chunks.position(reference.parent) else panic("a reference is in a chunk")]
-  })
+  @list_undefined(is_only_used: true)
+}
+
+// Each Reference has a copy of its parent's name, so only those that are wanted are made.
+fn Outline.list_undefined(self, is_only_used: Bool) -> List<Reference> {
+  claim every reference: Reference {
+    result.has(reference)
+      == (is_undefined(reference, @pieces) and (@uses(reference.parent) or not is_only_used))
+  }
+
+  var references = List<Reference>()
+  for number, is_used in @is_used {
+    invariant every reference: Reference {
+      references.has(reference)
+        == (is_undefined(reference, @pieces)
+          and (@uses(reference.parent) or not is_only_used)
+          and @chunks.position(reference.parent) is some(at)
+          and at < number)
+    }
+
+    if is_used or not is_only_used { references.append(undefined_in(@chunks, number)) }
+  }
+
+  references
 }
 
 // The rest is only for proofs.
