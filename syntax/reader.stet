@@ -149,6 +149,18 @@ fn Reader.read_block(self, fence: Fence, start: Size, end: Size) -> Piece? {
 }
 
 fn Reader.check_illustration(self, fence: Fence, first: Int, end: Int) {
+  spec is_markdown = fence.language == "markdown" or fence.language == "md"
+  spec has_more = any at in first + 1..end { not @lines[at].is_blank() }
+
+  claim if succeeds {
+    not resembles_header(@lines[first]) and not (lacks_operator(@lines[first]) and has_more)
+  }
+
+  claim if succeeds and not is_markdown {
+    not ends_with_header(@lines[first])
+      and every at in first..end { parse_header(@lines[at]) is none }
+  }
+
   line = @lines[first]
   has_code = @lines[first + 1..end].any(later => not later.is_blank())
   if resembles_header(line) or (lacks_operator(line) and has_code) {
