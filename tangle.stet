@@ -20,6 +20,7 @@ import ./assembly/linking { Linker }
 import ./assembly/meaning { has_circle, is_circle, is_defined, is_root, is_undefined }
 import ./assembly/outline { Outline }
 import ./syntax/document
+import ./syntax/reader { read_entries }
 import ./syntax/roots { path_in }
 
 pub type Document = document.Document
@@ -66,6 +67,11 @@ TooLarge is Shown {
 // Reads the documents as one book, in the order given.
 pub fn parse(documents: [Document]) -> Book fails InvalidDocument {
   claim if succeeds { result.history.entries == entries_in(documents) }
+
+  // No document is skipped for having a fault.
+  claim if succeeds {
+    every document in documents { read_entries(document) succeeds }
+  }
 
   Book { history: read_history(documents) }
 }

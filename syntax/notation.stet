@@ -150,6 +150,9 @@ pub spec fn is_all_blanks(text: [u8]) -> Bool {
   every byte in text { byte == ' ' or byte == '\t' }
 }
 
+// The @ is before brackets or another @, so a decorator such as @property keeps its own.
 spec fn is_unescaped(text: [u8], line: [u8], at: Int) -> Bool {
-  line.get(at) == '@' and text == line[..at] + line[at + 1..]
+  line.get(at) == '@'
+    and line.get(at + 1) is some('<' | '@')
+    and text == line[..at] + line[at + 1..]
 }
