@@ -4,12 +4,16 @@
 SPEC.md leaves these open. Each says what the package does for now.
 - **What notation do documents use?** The spec shows only `<<read input>>`. Documents are Markdown, with one chunk to a fenced block. noweb's files, where `@` ends a chunk, are refused.
 - **Should an empty line be indented too?** The spec says "every line", so it is, though that leaves trailing spaces that a linter may dislike.
-- **May a reference share its line with other code?** No. `f(<<arguments>>)` is copied as it stands, because `(a<<8)|(b>>8)` looks just the same. A chunk that's only mentioned in that way is listed as unused.
+- **May a reference share its line with other code?** No. `f(<<arguments>>)` is copied as it stands, because `(a<<8)|(b>>8)` looks just the same, and so is `<<a>>;`. A chunk that's only mentioned in that way is listed as unused, but nothing is said if it's used elsewhere too.
 - **Which chunks are roots?** Those named `file: PATH`. If every chunk that nothing refers to were a root, none could be unused.
 - **Where does an addition go that's written before its chunk's definition?** After the definition, like any other addition. The definition has to come before that step ends, or for an addition that's before every marker, before the first step ends.
 - **Is a block that begins with `<<a>>` an illustration, or a chunk whose `=` was forgotten?** If more lines follow, it's refused, since they'd be lost. An illustration can begin with some other line. An Erlang bit string is taken for code if it has no letter, as in `<<1, 2>>`, or has `.` or ` = ` after it, as in `<<Size:8>> = Packet`. So `<<phase 1: setup>> = x` is missed as a header.
+- **Should every header outside a block's first line be refused?** One in a sentence, between backticks or with code after it is taken for prose, and one that's later in a `markdown` block, or in a comment there, for an example. So a block that's labeled `` `<<a>>+=` `` on the line above is ignored.
+- **Should blocks be found exactly as Markdown finds them?** Lists and indented code aren't parsed. So a marker that's shown in indented code begins a step. And a bare fence in a chunk ends it, unless it's shorter than the chunk's own or four columns further in. If there's a pair of those, the rest of the chunk is taken for prose and an illustration, with no warning.
 - **Which comments are mistyped markers?** Those that begin with the word `step`, or are one slip away from `step:`. So `<!-- stop: here -->` and `<!-- step through this -->` are refused, and have to be reworded, since otherwise a lost colon would put a step's code into the step before. `<!-- steps to take -->` is prose, and so is a comment that has `step:` after other words.
-- **Should a root be refused if Windows takes its name for a device, as it does `NUL` or `aux.c`?** It isn't, since those are ordinary names elsewhere. A caller that writes untrusted books on Windows has to check for them, as any caller does for links in its folder.
+- **Should a root be refused if Windows takes its name for a device, as it does `NUL` or `aux.c`?** It isn't, since those are ordinary names elsewhere. A caller that writes untrusted books on Windows has to check for them, as any caller does for links in its folder, and for paths such as `.git/config`.
+- **Should two roots be refused if they can't both be written?** They aren't. `a` and `a/b` clash everywhere, `A.c` and `a.c` where case is ignored, and `a.` and `a` on Windows. In the last two cases one file overwrites the other.
+- **Should a name's length be limited?** It isn't, and each undefined reference that's reported has a copy of its chunk's name. So a hostile document of 320 KB can make `undefined()`, or `files()` without `:leave_out`, take 2 GB, whatever max_bytes is.
 
 ## Rules that must always hold
 1. Every line of an inserted chunk gets the indentation of its reference, and is otherwise as I wrote it.

@@ -125,7 +125,8 @@ pub fn Version.unused(self) -> List<Unused> {
 // Expands every root chunk, in the order that their first blocks appear.
 //
 // A page of chunks that each include the next one twice can expand to terabytes. So for documents
-// that you don't trust, pass max_bytes, which limits the text of all the files together.
+// that you don't trust, pass max_bytes, which limits the text of all the files together. It doesn't
+// limit the size of an Undefined failure.
 pub fn Version.files(
   self,
   if_undefined: IfUndefined = :refuse,

@@ -14,7 +14,7 @@ pub fn path_in(name: Str) -> Str? {
 }
 
 // Windows takes a backslash for a separator and a colon for a drive, and ignores the dots and
-// spaces that end a name. Refusing ./a and a//b also stops two roots from spelling one path.
+// spaces that end a name. ./a and a//b are refused too, as other spellings of a and a/b.
 pub fn is_safe_path(path: Str) -> Bool {
   claim if result {
     not path.starts_with("/") and every part in path.parts('/') { part != ".." }
