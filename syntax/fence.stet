@@ -56,9 +56,6 @@ pub fn Fence.without_margin(self, line: Str) -> Str {
 
   var size = 0, width = 0
   while size < line.size and blanks.has(line[size]) and width_after(width, line[size]) <= @margin {
-    invariant 0 <= size <= line.size and is_all_blanks(line.bytes[..size])
-    invariant width == columns_in(line.bytes[..size]) and width <= @margin
-
     width = width_after(width, line[size])
     size += 1
   }
@@ -87,12 +84,7 @@ fn width_of(indent: Str) -> Int {
   claim result == columns_in(indent.bytes)
 
   var width = 0
-  for at, blank in indent.bytes {
-    invariant width == columns_in(indent.bytes[..at])
-
-    width = width_after(width, blank)
-  }
-
+  for blank in indent.bytes { width = width_after(width, blank) }
   width
 }
 

@@ -137,6 +137,7 @@ fn Reader.read_block(self, fence: Fence, start: Size, end: Size) -> Piece? {
 
   var lines = List<Line>()
   for at in first + 1..end {
+    // Each line so far was read as it's written, and none was a header.
     invariant lines.size == at - first - 1
     invariant every i, line in lines { is_line_at(line, @name, @lines, fence, first + 1 + i) }
     invariant every i in first + 1..at { parse_header(@lines[i]) is none }
