@@ -74,14 +74,27 @@ pub fn ends_with_header(line: Str) -> Bool {
 // Returns the part of a line of prose that may be a header, if all the rest is markup, as in
 // ### <<a>>= or <b><<a>>=</b>. Words or backticks around a header make it only a mention.
 pub fn without_markup(line: Str) -> Str {
-  start = line.bytes.find_bytes("<<") else return line
-  after_name = line[start..].cut_last_text(">>").1 else return line
-  after = after_name.cut('=').1 else return line
-  if is_markup(line[..start]) and is_markup(after) {
-    line[start..line.size - after.size]
-  } else {
-    line
-  }
+  (before, header, after) = cut_around_header(line) else return line
+  if is_markup(before) and is_markup(after) { header } else { line }
+}
+
+// Whether the line has a header between backticks, and all the rest is markup, as in ### `<<a>>=`
+pub fn is_header_in_backticks(line: Str) -> Bool {
+  (before, header, after) = cut_around_header(line) else return false
+  (opening, closing) = (trimmed(before), trimmed(after))
+  opening.ends_with("`")
+    and closing.starts_with("`")
+    and is_markup(opening.trim_end_chars("`"))
+    and is_markup(closing.trim_start_chars("`"))
+    and parse_header(header) is not none
+}
+
+// Returns the part of a line that may be a header, between the parts before and after it.
+fn cut_around_header(line: Str) -> (Str, Str, Str)? {
+  start = try line.bytes.find_bytes("<<")
+  after_name = try line[start..].cut_last_text(">>").1
+  after = try after_name.cut('=').1
+  (line[..start], line[start..line.size - after.size], after)
 }
 
 // Whether the text has no backtick, and no letter outside an HTML tag.

@@ -3,7 +3,7 @@ import ./document { Document, InvalidDocument, Place, Reason }
 import ./fence { Fence, parse_fence }
 import ./marker { parse_marker, resembles_marker, resembles_marker_at }
 import ./notation {
-  Content, Operator, ends_with_header, lacks_operator, parse_content, parse_header,
+  Content, Operator, ends_with_header, is_header_in_backticks, lacks_operator, parse_content, parse_header,
   resembles_header, without_markup,
 }
 import ./roots { is_safe_path, path_in }
@@ -25,6 +25,9 @@ pub fn read_entries(document: Document) -> List<Entry> fails InvalidDocument {
   claim if succeeds {
     opening_before(lines, lines.size) is none and is_uninterrupted(lines, lines.size)
   }
+
+  // A block that has a label is a piece, unless it's an example.
+  claim if succeeds { has_labeled_blocks(result, lines, lines.size) }
 
   // Each entry says what the document does at its place, and they're in the document's order.
   claim if succeeds {
@@ -266,6 +269,30 @@ spec fn is_meant_as_header(lines: [Str], fence: Fence, start: Int, end: Int, at:
   } else {
     is_header and not is_markdown
   }
+}
+
+spec fn has_labeled_blocks(entries: [Entry], lines: [Str], count: Int) -> Bool {
+  every opening in 0..count {
+    if opening_before(lines, opening) is none and is_labeled(lines, opening) {
+      any entry in entries {
+        entry is :piece(piece) and opening_before(lines, piece.place.line - 1) == opening
+      }
+    }
+  }
+}
+
+// Whether the line is a fence that isn't for Markdown, with only blank lines between it and a label.
+spec fn is_labeled(lines: [Str], opening: Int) -> Bool {
+  0 <= opening < lines.size
+    and parse_fence(lines[opening]) is some(fence)
+    and fence.language != "markdown"
+    and fence.language != "md"
+    and any at in 0..opening {
+      not lines[at].is_blank()
+        and is_header_in_backticks(lines[at])
+        and parse_marker(lines[at]) is none
+        and every between in at + 1..opening { lines[between].is_blank() }
+    }
 }
 
 // No block runs on past the start of another.

@@ -32,3 +32,52 @@ test "a header in a sentence is prose, and so is a label above a sentence or a b
 
   expect build(rest).text == "x\n"
 }
+
+test "a label is known by any markup that a stray header is, and by no other" {
+  container = each("", "> ", "- ", "12. ", "### ", "\u{a0}", "See ")
+  (opening, closing) = each(
+    ("", ""),
+    ("", ":"),
+    ("", " adds"),
+    ("", " `b`"),
+    ("**", "**"),
+    ("<!-- ", " -->"),
+    ("<p class=\"c\"><b>", "</b>"),
+  )
+
+  header = each("<<a>>+=", "<< a >> :=", "<<call `f` if x = 1>>=", "<<a>>")
+  (left, right) = each(("`", "`"), ("`` ", " ``"), ("```", "```"))
+  block = "\n```\ny\n```\n"
+  is_stray = refusal("{container}{opening}{header}{closing}{block}") is not none
+  expect refusal("{container}{opening}{left}{header}{right}{closing}{block}")
+    == if is_stray { (11, Reason.misplaced_header) } else { none }
+}
+
+table Part | text: Str                            | needs_header: Bool {
+  label    | "`<<a>>+=`"                          | false
+  blank    | " \u{a0}"                            | false
+  sentence | "Run this:"                          | false
+  chunk    | "```py\n\n<<a>>+=\n`<<a>>+=`\n```"   | false
+  example  | "```MD\n`<<a>>+=`\n~~~\ny\n~~~\n```" | false
+  plain    | "```py\ny\n`<<a>>+=`\n```"           | true
+  listed   | "- ~~~\n  y\n  ~~~"                  | true
+  empty    | "```\n```"                           | true
+}
+
+test "a short document is refused just where a label's block has no header" {
+  set_time_limit(120s)
+  parts = List.filled_by(4, _ => each(Part.all))
+  lost = List.filled_by(parts.size, at => at).first_where(at => {
+    parts[at] is :label
+      and parts[at + 1..].first_where(part => part is not :blank) is some(next)
+      and next.needs_header
+  })
+
+  texts = parts.map(part => "{part.text}\n")
+  expect refusal(texts.join(""))
+    == lost.map(at => (11 + texts[..at].join("").count("\n"), Reason.misplaced_header))
+}
+
+test "a marker isn't a label, whatever its step is called" {
+  expect parse("<!-- step: `<<a>>+=` -->\n```\ny\n```\n").steps() == ["`<<a>>+=`"]
+}
