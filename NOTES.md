@@ -8,7 +8,7 @@ SPEC.md leaves these open. Each says what the package does for now.
 - **Which chunks are roots?** Those named `file: PATH`. If every chunk that nothing refers to were a root, none could be unused.
 - **Where does an addition go that's written before its chunk's definition?** After the definition, like any other addition. The definition has to come before that step ends, or for an addition that's before every marker, before the first step ends.
 - **Is a block that begins with `<<a>>` an illustration, or a chunk whose `=` was forgotten?** If more lines follow, it's refused, since they'd be lost. An illustration can begin with some other line. An Erlang bit string is taken for code if it has no letter, as in `<<1, 2>>`, or has `.` or ` = ` after it, as in `<<Size:8>> = Packet`. So `<<phase 1: setup>> = x` is missed as a header.
-- **Should every header outside a block's first line be refused?** One in a sentence, between backticks or with code after it is taken for prose, and one that's later in a `markdown` block, or in a comment there, for an example. So a block that's labeled `` `<<a>>+=` `` on the line above is ignored.
+- **Should every header outside a block's first line be refused?** One in a sentence or with code after it is taken for prose, and one that's later in a `markdown` block, or in a comment there, for an example.
 - **Should blocks be found exactly as Markdown finds them?** Lists and indented code aren't parsed. So a marker that's shown in indented code begins a step. And a bare fence in a chunk ends it, unless it's shorter than the chunk's own or four columns further in. If there's a pair of those, the rest of the chunk is taken for prose and an illustration, with no warning.
 - **Which comments are mistyped markers?** Those that begin with the word `step`, or are one slip away from `step:`. So `<!-- stop: here -->` and `<!-- step through this -->` are refused, and have to be reworded, since otherwise a lost colon would put a step's code into the step before. `<!-- steps to take -->` is prose, and so is a comment that has `step:` after other words.
 - **Should a root be refused if Windows takes its name for a device, as it does `NUL` or `aux.c`?** It isn't, since those are ordinary names elsewhere. A caller that writes untrusted books on Windows has to check for them, as any caller does for links in its folder, and for paths such as `.git/config`.
@@ -23,6 +23,7 @@ SPEC.md leaves these open. Each says what the package does for now.
 5. Every output line leads back to the line of the document that it came from.
 6. Code is never left out silently: a chunk is in a file, or was replaced, or is listed as unused or undefined, or the document is refused.
 7. A document can't name a file outside the folder that I write to.
+8. A block that I labeled as a chunk is never dropped silently.
 
 ## Other rules that a user would notice
 - Names are case-sensitive, but spacing doesn't count: `<< read  input >>` is `<<read input>>`. The same goes for a root's path, and for a step's name in its marker. A no-break or other Unicode space counts as spacing at the ends of a name or a line, and as indentation, but inside a name it's part of the name.
@@ -33,7 +34,8 @@ SPEC.md leaves these open. Each says what the package does for now.
 - A fence counts at any indentation, and inside an HTML comment, which is a way to hide a chunk from readers. A chunk in a block quote is refused.
 - A block is refused as never closed if it holds a line such as ` ```c `, whose fence is as long as its own and isn't indented four columns further. To hold such a line, give the block a longer fence.
 - Blank lines may come before a header. A block that's never closed is refused, and so is one whose first line is almost a header, such as `# <<a>>=`, `<<a>> += y`, `<<a>>+` or `<<a>+=`. That goes for a `markdown` block too, unless the line only ends with a header, as the first of those does.
-- A header in the prose is refused if its line has nothing else but markup, as in `### <<a>>+=` or `<!-- <<a>>= -->`. One that's in a sentence or between backticks is only a mention.
+- A header in the prose is refused if its line has nothing else but markup, as in `### <<a>>+=` or `<!-- <<a>>= -->`. One that's in a sentence is only a mention, and so is one between backticks unless it labels a block.
+- A label's backticks may be runs of any length, and hold nothing but the header and spacing. A step's marker is never a label. A labeled block is refused even if it's empty, but one that's never closed, or has a mistyped or late header, is refused for that instead. `md` counts as `markdown`.
 - A step's marker needs one line to itself. One that shares its line, even with a fence, takes several or is mistyped is refused, unless it's mentioned at the start of a span in backticks. In a fenced block, it's only code.
 - Two documents can't have the same name, and nor can two steps.
 - A replacement has to come after its chunk's definition.

@@ -22,6 +22,9 @@ pub fn parse_fence(line: Str) -> Fence? {
   Fence { margin: width_of(margin), marks, language: (info.words().first() else "").lower_ascii() }
 }
 
+// A block of Markdown lets a document show the notation itself.
+pub fn Fence.is_example(self) -> Bool { @language is "markdown" | "md" }
+
 pub fn Fence.is_closed_by(self, line: Str) -> Bool {
   marks = line.trim()
   marks.starts_with(@marks)

@@ -3,8 +3,8 @@ import ./document { Document, InvalidDocument, Place, Reason }
 import ./fence { Fence, parse_fence }
 import ./marker { parse_marker, resembles_marker, resembles_marker_at }
 import ./notation {
-  Content, Operator, ends_with_header, is_header_in_backticks, lacks_operator, parse_content, parse_header,
-  resembles_header, without_markup,
+  Content, Operator, ends_with_header, is_header_in_backticks, lacks_operator, parse_content,
+  parse_header, resembles_header, without_markup,
 }
 import ./roots { is_safe_path, path_in }
 
@@ -49,6 +49,7 @@ pub fn read_entries(document: Document) -> List<Entry> fails InvalidDocument {
     invariant 0 <= at <= lines.size and opening_before(lines, at) is none
     invariant misses_nothing(entries, lines, at)
     invariant is_uninterrupted(lines, at)
+    invariant has_labeled_blocks(entries, lines, at)
     invariant every entry in entries { is_as_written(entry, document.name, lines) }
     invariant every entry in entries { line_of(entry) <= at }
     invariant are_in_order(entries)
@@ -58,8 +59,13 @@ pub fn read_entries(document: Document) -> List<Entry> fails InvalidDocument {
       if resembles_marker(reader.lines[at]) { fail reader.invalid(at, :malformed_step) }
       end = reader.find_closing(fence, at)
       proof block_lasts(lines, fence, at, end)
-      if reader.read_block(fence, at + 1, end) is some(piece) { entries.push(:piece(piece)) }
+      block = reader.read_block(fence, at + 1, end)
       reader.check_closing(fence, at, end)
+      match take block {
+        some(piece) => entries.push(:piece(piece))
+        none => reader.refuse_label(fence, at)
+      }
+
       at = end + 1
     } else {
       if reader.read_prose(at) is some(name) { entries.push(:step(name, reader.place(at))) }
@@ -171,8 +177,7 @@ fn Reader.check_illustration(self, fence: Fence, first: Int, end: Int) {
     fail @invalid(first, :malformed_header)
   }
 
-  // This lets a document show the notation itself.
-  if fence.language is "markdown" | "md" { return }
+  if fence.is_example() { return }
 
   if ends_with_header(line) { fail @invalid(first, :malformed_header) }
   for at in first..end { @refuse_header(at, @lines[at]) }
@@ -181,6 +186,15 @@ fn Reader.check_illustration(self, fence: Fence, first: Int, end: Int) {
 // A stray header usually means that a fence is missing. Ignoring it would lose the chunk's code.
 fn Reader.refuse_header(self, at: Int, text: Str) {
   if parse_header(text) is not none { fail @invalid(at, :misplaced_header) }
+}
+
+// A label above a block with no header was meant as its header. Ignoring it would lose the code.
+fn Reader.refuse_label(self, fence: Fence, opening: Size) {
+  if fence.is_example() { return }
+  at = @lines[..opening].find_last_where(line => not line.is_blank()) else return
+  if is_header_in_backticks(@lines[at]) and parse_marker(@lines[at]) is none {
+    fail @invalid(at, :misplaced_header)
+  }
 }
 
 fn Reader.place(self, at: Int) -> Place { Place { document: @name, line: at + 1 } }
@@ -281,7 +295,7 @@ spec fn has_labeled_blocks(entries: [Entry], lines: [Str], count: Int) -> Bool {
   }
 }
 
-// Whether the line is a fence that isn't for Markdown, with only blank lines between it and a label.
+// Whether the line is a fence, not for Markdown, with only blank lines between it and a label.
 spec fn is_labeled(lines: [Str], opening: Int) -> Bool {
   0 <= opening < lines.size
     and parse_fence(lines[opening]) is some(fence)
