@@ -9,6 +9,7 @@ pub module
 
 import system
 import ./assembly/chunk { list_references }
+import ./assembly/clashes { has_no_clash, paths_clash }
 import ./assembly/history {
   History, entries_in, marker_of, pieces_in, pieces_in_step, read_history,
 }
@@ -34,9 +35,11 @@ pub type FilePath = roots.FilePath
 
 // Documents that have been parsed.
 pub type Book { history: History }
+  claim has_no_clash(@history.pieces)
 
 // The chunks as they stood at one point in a book. They have no circle.
 pub type Version { outline: Outline }
+  claim has_no_clash(@outline.pieces)
 
 // What a root chunk expands to. Every line of the text ends with LF, and has one item in `sources`.
 pub data File { path: FilePath, text: Text, sources: List<Place> }
@@ -149,6 +152,13 @@ pub fn Version.files(
   // would.
   claim if succeeds {
     has_all_code(result, @outline) and has_no_other_code(result, pieces)
+  }
+
+  // No file can overwrite another, or take the place of its folder.
+  claim if succeeds {
+    every j in 0..result.size {
+      every i in 0..j { not paths_clash(result[i].path.bytes, result[j].path.bytes) }
+    }
   }
 
   if if_undefined is :refuse {
