@@ -12,7 +12,6 @@ SPEC.md leaves these open. Each says what the package does for now.
 - **Should blocks be found exactly as Markdown finds them?** Lists and indented code aren't parsed. So a marker that's shown in indented code begins a step. And a bare fence in a chunk ends it, unless it's shorter than the chunk's own or four columns further in. If there's a pair of those, the rest of the chunk is taken for prose and an illustration, with no warning.
 - **Which comments are mistyped markers?** Those that begin with the word `step`, or are one slip away from `step:`. So `<!-- stop: here -->` and `<!-- step through this -->` are refused, and have to be reworded, since otherwise a lost colon would put a step's code into the step before. `<!-- steps to take -->` is prose, and so is a comment that has `step:` after other words.
 - **Should a root be refused if Windows takes its name for a device, as it does `NUL` or `aux.c`?** It isn't, since those are ordinary names elsewhere. A caller that writes untrusted books on Windows has to check for them, as any caller does for links in its folder, and for paths such as `.git/config`.
-- **Should two roots be refused if they can't both be written?** They aren't. `a` and `a/b` clash everywhere, `A.c` and `a.c` where case is ignored, and `a.` and `a` on Windows. In the last two cases one file overwrites the other.
 - **Should a name's length be limited?** It isn't, and each undefined reference that's reported has a copy of its chunk's name. So a hostile document of 320 KB can make `undefined()`, or `files()` without `:leave_out`, take 2 GB, whatever max_bytes is.
 
 ## Rules that must always hold
@@ -24,11 +23,13 @@ SPEC.md leaves these open. Each says what the package does for now.
 6. Code is never left out silently: a chunk is in a file, or was replaced, or is listed as unused or undefined, or the document is refused.
 7. A document can't name a file outside the folder that I write to.
 8. A block that I labeled as a chunk is never dropped silently.
+9. No two files of an accepted book clash.
 
 ## Other rules that a user would notice
 - Names are case-sensitive, but spacing doesn't count: `<< read  input >>` is `<<read input>>`. The same goes for a root's path, and for a step's name in its marker. A no-break or other Unicode space counts as spacing at the ends of a name or a line, and as indentation, but inside a name it's part of the name.
 - A name can't be blank, begin with `<`, or hold `<<` or `>>`. A line such as `<<<a>>>` is plain code.
 - A root's path is refused if it has a backslash, a colon, a control character, or a part that's empty or only dots and spaces. `<<file::open>>` isn't a root.
+- Clashes are looked for last, in a book that has no other fault. If there are several, the first root that clashes with an earlier one is reported, with the first of those. A root's first header may be an addition.
 - Every output line ends with LF, even if the document has CR LF. A document that has a CR alone is refused. An empty chunk leaves no line.
 - Tabs and spaces in indentation are copied as they are. The indentation of a block's own fence, as in a list item, is removed first. That's counted in columns, with a tab stop every four, and a tab that reaches past the fence's column is kept.
 - A fence counts at any indentation, and inside an HTML comment, which is a way to hide a chunk from readers. A chunk in a block quote is refused.

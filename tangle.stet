@@ -9,7 +9,7 @@ pub module
 
 import system
 import ./assembly/chunk { list_references }
-import ./assembly/clashes { has_no_clash, paths_clash }
+import ./assembly/clashes { check_roots, has_no_clash, paths_clash }
 import ./assembly/history {
   History, entries_in, marker_of, pieces_in, pieces_in_step, read_history,
 }
@@ -76,7 +76,9 @@ pub fn parse(documents: [Document]) -> Book fails InvalidDocument {
     every document in documents { read_entries(document) succeeds }
   }
 
-  Book { history: read_history(documents) }
+  history = read_history(documents)
+  check_roots(history.pieces)
+  Book { history }
 }
 
 // Returns the version that has everything in the book.

@@ -19,6 +19,7 @@ pub type Reason =
   | malformed_step
   | lone_cr
   | unsafe_path(path: Text)
+  | clashing_roots(path: Text, earlier_path: Text, first: Place)
   | duplicate_document
   | duplicate_step(name: Text, first: Place)
   | already_defined(name: Text, first: Place)
@@ -37,6 +38,8 @@ fn explain(reason: Reason) -> Text {
     :malformed_step => "a step's marker is <!-- step: name -->, on a line to itself"
     :lone_cr => "a line has to end with LF or CR LF, and this one has a CR alone"
     :unsafe_path(path) => "\"{path}\" isn't a plain relative path, such as src/main.c"
+    :clashing_roots(path, earlier_path, first) =>
+      "\"{path}\" clashes with \"{earlier_path}\" at {first}, since some disks can't hold both"
     :duplicate_document => "an earlier document has the same name"
     :duplicate_step(name, first) => "the step \"{name}\" already began at {first}"
     :already_defined(name, first) => "<<{name}>> is already defined at {first}, so use += or :="

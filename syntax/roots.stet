@@ -3,7 +3,7 @@
 // A path that stays inside the folder that it's joined to.
 pub type FilePath = Text where is_safe_path(it)
 
-const dots_and_spaces = ascii_set(". ")
+pub const dots_and_spaces = ascii_set(". ")
 
 // Returns the path in a root's name, which may not be safe, or none for any other chunk.
 pub fn path_in(name: Str) -> Str? {

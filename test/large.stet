@@ -1,5 +1,5 @@
 // Builds books that are far larger than a real one, in each direction that a book can grow.
-import tangle { Circle, Document, File }
+import tangle { Circle, Document, File, InvalidDocument }
 
 fn block(header: Str, code: Str) -> Text { "Some prose.\n\n```\n{header}\n{code}\n```\n" }
 
@@ -33,6 +33,20 @@ fn main() {
 
   verify("100,000 files", () => {
     build(repeated(100_000, n => block("<<file: {n}>>=", "x"))).size == 100_000
+  })
+
+  verify("100,000 files and a folder that clashes with them all", () => {
+    files = repeated(100_000, n => block("<<file: src/{n}>>=", "x"))
+    _ = build(files + block("<<file: SRC>>=", "x")) catch InvalidDocument(invalid) {
+      return invalid.reason is :clashing_roots("SRC", "src/0", _)
+    }
+
+    false
+  })
+
+  verify("10,000 files, each in 490 folders of its own", () => {
+    folders = "a/".repeat(489)
+    build(repeated(10_000, n => block("<<file: {n}/{folders}f>>=", "x"))).size == 10_000
   })
 
   verify("chunks nested 100,000 deep", () => {
