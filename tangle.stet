@@ -18,7 +18,7 @@ import ./assembly/laws {
   size_of,
 }
 import ./assembly/linking { Linker }
-import ./assembly/meaning { has_circle, is_circle, is_defined, is_root, is_undefined }
+import ./assembly/meaning { has_circle, has_short_names, is_circle, is_defined, is_root, is_undefined }
 import ./assembly/outline { Outline }
 import ./syntax/document
 import ./syntax/reader { read_entries }
@@ -40,6 +40,7 @@ pub type Book { history: History }
 // The chunks as they stood at one point in a book. They have no circle.
 pub type Version { outline: Outline }
   claim has_no_clash(@outline.pieces)
+  claim has_short_names(@outline.pieces)
 
 // What a root chunk expands to. Every line of the text ends with LF, and has one item in `sources`.
 pub data File { path: FilePath, text: Text, sources: List<Place> }
@@ -113,6 +114,9 @@ pub fn Version.undefined(self) -> List<Reference> {
   claim every reference: Reference {
     result.has(reference) == is_undefined(reference, @outline.pieces)
   }
+
+  // Each has a copy of its parent's name, so a long one could fill the memory.
+  claim every reference in result { reference.parent.size <= 1000 }
 
   @outline.undefined()
 }

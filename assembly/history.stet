@@ -1,7 +1,7 @@
 // All that the documents say about chunks, in the order that they say it.
 import ../syntax/document { Document, InvalidDocument, Place }
 import ../syntax/reader { Entry, Line, Piece, read_entries }
-import ./meaning { is_defined, lines_of }
+import ./meaning { has_short_names, is_defined, lines_of }
 
 pub type History {
   pub readonly pieces: List<Piece>,
@@ -10,6 +10,7 @@ pub type History {
 }
   claim every _, step in @steps { step.first_piece <= @pieces.size }
   claim @pieces == pieces_in(@entries)
+  claim has_short_names(@pieces)
   claim every entry in @entries {
     if entry is :step(name, _) { @steps.has(name) }
   }
@@ -60,6 +61,8 @@ pub fn read_history(documents: [Document]) -> History fails InvalidDocument {
 }
 
 fn History.add_piece(edit self, take piece: Piece) {
+  proved require piece.name.size <= 1000
+
   claim @pieces == old @pieces + [old piece] and identical(@steps, old @steps)
   claim @entries == old @entries + [Entry.piece(old piece)]
 

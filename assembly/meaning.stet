@@ -8,6 +8,10 @@ pub spec fn is_defined(pieces: [Piece], name: Text) -> Bool {
   any piece in pieces { piece.name == name }
 }
 
+pub spec fn has_short_names(pieces: [Piece]) -> Bool {
+  every piece in pieces { piece.name.size <= 1000 }
+}
+
 pub spec fn is_root(name: Text) -> Bool {
   name.starts_with("file:") and not name.starts_with("file::")
 }

@@ -36,6 +36,12 @@ pub fn read_entries(document: Document) -> List<Entry> fails InvalidDocument {
 
   claim if succeeds { are_in_order(result) }
 
+  claim if succeeds {
+    every entry in result {
+      if entry is :piece(piece) { piece.name.size <= 1000 }
+    }
+  }
+
   // What's read as one line is one line to Markdown too.
   claim if succeeds {
     every line in lines { not line.has('\r') }

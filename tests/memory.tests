@@ -1,5 +1,5 @@
 // Gives the package little memory, for documents that are made to use a lot.
-import tangle { Document }
+import tangle { Document, InvalidDocument, Undefined }
 import tasks
 
 fn block(header: Str, code: Str) -> Text { "```\n{header}\n{code}\n```\n" }
@@ -23,4 +23,32 @@ test "a book that builds takes memory in proportion to its size, whichever name 
   references = "<<{target}>>\n".repeat(2000)
   root = block("<<file: {path}>>=", if is_used { "<<{parent}>>\n{references}" } else { "" })
   expect count_files(root + block("<<{parent}>>=", references) + block("<<a>>=", "")) == 1
+}
+
+// Returns how many references are reported by the two calls that list undefined ones.
+fn count_undefined(text: Str) -> Int {
+  version = tangle.parse([Document { name: "a.md", text }]).latest()
+  listed = version.undefined().size
+  _ = version.files() catch Undefined(undefined) { return listed + undefined.references.size }
+  listed
+}
+
+test "a book with undefined references takes memory in proportion to its size, or is refused" {
+  length = each(1, 994, 5000, 50_000)
+  which = each(0..4)
+  [step, path, parent, target] =
+    List.filled_by(4, at => "n".repeat(if at == which { length } else { 1 })) else panic("four")
+  references = "<<{target}u>>\n" + "<<u>>\n".repeat(2000)
+  text = "<!-- step: {step} -->\n"
+    + block("<<file: {path}>>=", "<<{parent}>>\n{references}")
+    + block("<<{parent}>>=", references)
+
+  // A reference takes six bytes to write, and can have 1,000 of its parent's name.
+  limits = tasks.Limits { memory: 300 * text.size }
+  count = tasks.isolated(limits: limits, () => count_undefined(text)) catch InvalidDocument(_) {
+    expect path.size > 1000 or parent.size > 1000
+    return
+  }
+
+  expect count == 4 * 2001
 }
