@@ -12,7 +12,6 @@ SPEC.md leaves these open. Each says what the package does for now.
 - **Should blocks be found exactly as Markdown finds them?** Lists and indented code aren't parsed. So a marker that's shown in indented code begins a step. And a bare fence in a chunk ends it, unless it's shorter than the chunk's own or four columns further in. If there's a pair of those, the rest of the chunk is taken for prose and an illustration, with no warning.
 - **Which comments are mistyped markers?** Those that begin with the word `step`, or are one slip away from `step:`. So `<!-- stop: here -->` and `<!-- step through this -->` are refused, and have to be reworded, since otherwise a lost colon would put a step's code into the step before. `<!-- steps to take -->` is prose, and so is a comment that has `step:` after other words.
 - **Should a root be refused if Windows takes its name for a device, as it does `NUL` or `aux.c`?** It isn't, since those are ordinary names elsewhere. A caller that writes untrusted books on Windows has to check for them, as any caller does for links in its folder, and for paths such as `.git/config`.
-- **Should a name's length be limited?** It isn't, and each undefined reference that's reported has a copy of its chunk's name. So a hostile document of 320 KB can make `undefined()`, or `files()` without `:leave_out`, take 2 GB, whatever max_bytes is.
 
 ## Rules that must always hold
 1. Every line of an inserted chunk gets the indentation of its reference, and is otherwise as I wrote it.

@@ -18,7 +18,9 @@ import ./assembly/laws {
   size_of,
 }
 import ./assembly/linking { Linker }
-import ./assembly/meaning { has_circle, has_short_names, is_circle, is_defined, is_root, is_undefined }
+import ./assembly/meaning {
+  has_circle, has_short_names, is_circle, is_defined, is_root, is_undefined,
+}
 import ./assembly/outline { Outline }
 import ./syntax/document
 import ./syntax/reader { read_entries }

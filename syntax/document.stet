@@ -18,6 +18,7 @@ pub type Reason =
   | misplaced_header
   | malformed_step
   | lone_cr
+  | name_too_long(max_bytes: Size)
   | unsafe_path(path: Text)
   | clashing_roots(path: Text, earlier_path: Text, first: Place)
   | duplicate_document
@@ -37,6 +38,7 @@ fn explain(reason: Reason) -> Text {
     :misplaced_header => "a chunk's header has to be the first line of a fenced code block"
     :malformed_step => "a step's marker is <!-- step: name -->, on a line to itself"
     :lone_cr => "a line has to end with LF or CR LF, and this one has a CR alone"
+    :name_too_long(max_bytes) => "a chunk's name can't have more than {max_bytes} bytes"
     :unsafe_path(path) => "\"{path}\" isn't a plain relative path, such as src/main.c"
     :clashing_roots(path, earlier_path, first) =>
       "\"{path}\" clashes with \"{earlier_path}\" at {first}, since some disks can't hold both"

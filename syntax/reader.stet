@@ -8,6 +8,9 @@ import ./notation {
 }
 import ./roots { is_safe_path, path_in }
 
+// Each undefined reference that's reported has a copy of its chunk's name.
+const max_name_bytes = 1000
+
 pub type Entry = piece(Piece) | step(name: Text, place: Place)
 
 // A block that defines a chunk, adds to one or replaces one. Its place is its header's.
@@ -138,6 +141,7 @@ fn Reader.read_block(self, fence: Fence, start: Size, end: Size) -> Piece? {
     start < piece.place.line
       and piece.place.line + piece.lines.size == end
       and has_lines_of_block(piece, @name, @lines, fence)
+      and piece.name.size <= max_name_bytes
   }
 
   first = start + try @lines[start..end].find_where(line => not line.is_blank())
@@ -146,6 +150,7 @@ fn Reader.read_block(self, fence: Fence, start: Size, end: Size) -> Piece? {
     return none
   }
 
+  if header.name.size > max_name_bytes { fail @invalid(first, :name_too_long(max_name_bytes)) }
   if path_in(header.name) is some(path) and not is_safe_path(path) {
     fail @invalid(first, :unsafe_path(path))
   }

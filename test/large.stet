@@ -49,6 +49,11 @@ fn main() {
     build(repeated(10_000, n => block("<<file: {n}/{folders}f>>=", "x"))).size == 10_000
   })
 
+  verify("200,000 undefined references in a chunk with the longest name", () => {
+    text = block("<<{"n".repeat(1000)}>>=", "<<u>>\n".repeat(200_000))
+    tangle.parse([Document { name: "large.md", text }]).latest().undefined().size == 200_000
+  })
+
   verify("chunks nested 100,000 deep", () => {
     build(chain(100_000, "x"))[0].text == " ".repeat(100_000) + "x\n"
   })

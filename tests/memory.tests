@@ -4,22 +4,22 @@ import tasks
 
 fn block(header: Str, code: Str) -> Text { "```\n{header}\n{code}\n```\n" }
 
-// Returns how many files there are. It fails the test if that takes 100 times the document's size.
+// Returns how many files there are. It fails the test if that takes 40 times the document's size.
 fn count_files(text: Str) -> Int {
   version = tangle.parse([Document { name: "a.md", text }]).latest()
-  tasks.isolated(limits: tasks.Limits { memory: 100 * text.size }, () => version.files().size)
+  tasks.isolated(limits: tasks.Limits { memory: 40 * text.size }, () => version.files().size)
 }
 
 test "a chunk's long name isn't copied for each of its references" {
-  name = "n".repeat(50_000)
+  name = "n".repeat(1000)
   root = block("<<file: f>>=", "<<{name}>>")
   expect count_files(root + block("<<{name}>>=", "<<a>>\n".repeat(2000)) + block("<<a>>=", "")) == 1
 }
 
 test "a book that builds takes memory in proportion to its size, whichever name is long" {
-  long = "n".repeat(50_000)
+  long = "n".repeat(994)
   (path, parent) = each((long, "p"), ("f", long))
-  (target, is_used) = each(("a", true), ("a", false), ("undefined", false))
+  (target, is_used) = each(("a", true), ("a", false), ("u", false))
   references = "<<{target}>>\n".repeat(2000)
   root = block("<<file: {path}>>=", if is_used { "<<{parent}>>\n{references}" } else { "" })
   expect count_files(root + block("<<{parent}>>=", references) + block("<<a>>=", "")) == 1
