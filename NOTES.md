@@ -1,17 +1,7 @@
 # Notes
 
 ## Open questions
-SPEC.md leaves these open. Each says what the package does for now.
-- **What notation do documents use?** The spec shows only `<<read input>>`. Documents are Markdown, with one chunk to a fenced block. noweb's files, where `@` ends a chunk, are refused.
-- **Should an empty line be indented too?** The spec says "every line", so it is, though that leaves trailing spaces that a linter may dislike.
-- **May a reference share its line with other code?** No. `f(<<arguments>>)` is copied as it stands, because `(a<<8)|(b>>8)` looks just the same, and so is `<<a>>;`. A chunk that's only mentioned in that way is listed as unused, but nothing is said if it's used elsewhere too.
-- **Which chunks are roots?** Those named `file: PATH`. If every chunk that nothing refers to were a root, none could be unused.
-- **Where does an addition go that's written before its chunk's definition?** After the definition, like any other addition. The definition has to come before that step ends, or for an addition that's before every marker, before the first step ends.
-- **Is a block that begins with `<<a>>` an illustration, or a chunk whose `=` was forgotten?** If more lines follow, it's refused, since they'd be lost. An illustration can begin with some other line. An Erlang bit string is taken for code if it has no letter, as in `<<1, 2>>`, or has `.` or ` = ` after it, as in `<<Size:8>> = Packet`. So `<<phase 1: setup>> = x` is missed as a header.
-- **Should every header outside a block's first line be refused?** One in a sentence or with code after it is taken for prose, and one that's later in a `markdown` block, or in a comment there, for an example.
-- **Should blocks be found exactly as Markdown finds them?** Lists and indented code aren't parsed. So a marker that's shown in indented code begins a step. And a bare fence in a chunk ends it, unless it's shorter than the chunk's own or four columns further in. If there's a pair of those, the rest of the chunk is taken for prose and an illustration, with no warning.
-- **Which comments are mistyped markers?** Those that begin with the word `step`, or are one slip away from `step:`. So `<!-- stop: here -->` and `<!-- step through this -->` are refused, and have to be reworded, since otherwise a lost colon would put a step's code into the step before. `<!-- steps to take -->` is prose, and so is a comment that has `step:` after other words.
-- **Should a root be refused if Windows takes its name for a device, as it does `NUL` or `aux.c`?** It isn't, since those are ordinary names elsewhere. A caller that writes untrusted books on Windows has to check for them, as any caller does for links in its folder, and for paths such as `.git/config`.
+- **Should a label be refused above code that isn't found as a block?** It isn't. A fence in a block quote (` > ```py `) and indented code are prose to this package, and a label above prose is only prose. So that code is left out with no warning, although rule 8 could be read to cover it. README.md warns of this.
 
 ## Rules that must always hold
 1. Every line of an inserted chunk gets the indentation of its reference, and is otherwise as I wrote it.
@@ -25,18 +15,29 @@ SPEC.md leaves these open. Each says what the package does for now.
 9. No two files of an accepted book clash.
 
 ## Other rules that a user would notice
+- Documents are Markdown, with one chunk to a fenced block. noweb's files, where `@` ends a chunk, are refused.
+- Only chunks named `file: PATH` are roots. Any other that no root leads to is unused.
+- An inserted line is indented even if it's empty, which leaves trailing spaces.
+- A reference that shares its line is copied as code, as in `f(<<arguments>>)` or `<<a>>;`, since `(a<<8)|(b>>8)` looks just the same. A chunk that's only mentioned in that way is listed as unused, but nothing is said if it's used elsewhere too.
+- An addition that's written before its chunk's definition goes after the definition, like any other. The definition has to come before that step ends, or for an addition that's before every marker, before the first step ends.
 - Names are case-sensitive, but spacing doesn't count: `<< read  input >>` is `<<read input>>`. The same goes for a root's path, and for a step's name in its marker. A no-break or other Unicode space counts as spacing at the ends of a name or a line, and as indentation, but inside a name it's part of the name.
 - A name can't be blank, begin with `<`, or hold `<<` or `>>`. A line such as `<<<a>>>` is plain code.
 - A root's path is refused if it has a backslash, a colon, a control character, or a part that's empty or only dots and spaces. `<<file::open>>` isn't a root.
+- Roots such as `NUL`, `aux.c` and `.git/config` are accepted. A caller checks untrusted books for them, and its own folder for links.
 - Clashes are looked for last, in a book that has no other fault. If there are several, the first root that clashes with an earlier one is reported, with the first of those. A root's first header may be an addition.
 - Every output line ends with LF, even if the document has CR LF. A document that has a CR alone is refused. An empty chunk leaves no line.
 - Tabs and spaces in indentation are copied as they are. The indentation of a block's own fence, as in a list item, is removed first. That's counted in columns, with a tab stop every four, and a tab that reaches past the fence's column is kept.
 - A fence counts at any indentation, and inside an HTML comment, which is a way to hide a chunk from readers. A chunk in a block quote is refused.
+- Lists and indented code aren't parsed, so a marker that's shown in indented code begins a step.
+- A bare fence ends a chunk, unless it's shorter than the chunk's own or four columns further in. If there's a pair of those, the rest of the chunk is taken for prose and an illustration, with no warning.
 - A block is refused as never closed if it holds a line such as ` ```c `, whose fence is as long as its own and isn't indented four columns further. To hold such a line, give the block a longer fence.
 - Blank lines may come before a header. A block that's never closed is refused, and so is one whose first line is almost a header, such as `# <<a>>=`, `<<a>> += y`, `<<a>>+` or `<<a>+=`. That goes for a `markdown` block too, unless the line only ends with a header, as the first of those does.
-- A header in the prose is refused if its line has nothing else but markup, as in `### <<a>>+=` or `<!-- <<a>>= -->`. One that's in a sentence is only a mention, and so is one between backticks unless it labels a block.
+- A block that begins with `<<a>>` and has more lines is refused, since its `=` may have been forgotten. An Erlang bit string is taken for code if it has no letter, as in `<<1, 2>>`, or has `.` or ` = ` after it, as in `<<Size:8>> = Packet`. So `<<phase 1: setup>> = x` is missed as a header.
+- A header that's later in a `markdown` block, or in a comment there, is an example.
+- A header in the prose is refused if its line has nothing else but markup, as in `### <<a>>+=` or `<!-- <<a>>= -->`. One that's in a sentence or has code after it is only a mention, and so is one between backticks unless it labels a block.
 - A label's backticks may be runs of any length, and hold nothing but the header and spacing. A step's marker is never a label. A labeled block is refused even if it's empty, but one that's never closed, or has a mistyped or late header, is refused for that instead. `md` counts as `markdown`.
 - A step's marker needs one line to itself. One that shares its line, even with a fence, takes several or is mistyped is refused, unless it's mentioned at the start of a span in backticks. In a fenced block, it's only code.
+- A comment is a mistyped marker if it begins with the word `step`, or is one slip away from `step:`. So `<!-- stop: here -->` and `<!-- step through this -->` are refused. `<!-- steps to take -->` is prose, and so is a comment that has `step:` after other words.
 - Two documents can't have the same name, and nor can two steps.
 - A replacement has to come after its chunk's definition.
 - A document that's refused has only one fault reported, and no step can be built from its book.
