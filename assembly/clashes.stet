@@ -62,6 +62,8 @@ fn has_overlap(roots: Roots, key: List<u8>) -> Bool {
 
   before = roots.iter().less_than(key).descending().first()
   after = roots.iter().at_least(key).first()
+
+  // No key sorts between this one and either neighbor.
   prove every entry in roots.entries() {
     if lt(entry.key, key) {
       before is some(last)
@@ -168,8 +170,6 @@ proof fn keys_overlap(a: [List<u8>], b: [List<u8>]) {
   first_part_leads(a)
   first_part_leads(b)
   first_parts_decide(on_disk(a[0]), on_disk(b[0]), joined(a[1..]), joined(b[1..]))
-  first_parts_decide(on_disk(b[0]), on_disk(a[0]), joined(b[1..]), joined(a[1..]))
-  prove are_alike(a, b) == (on_disk(a[0]) == on_disk(b[0]) and are_alike(a[1..], b[1..]))
 }
 
 proof fn first_part_leads(parts: [List<u8>]) {
@@ -184,10 +184,9 @@ proof fn first_parts_decide(a: [u8], b: [u8], after_a: [u8], after_b: [u8]) {
 
   claim (a + ['/'] + after_a).is_prefix_of(b + ['/'] + after_b)
     == (a == b and after_a.is_prefix_of(after_b))
-
-  prove (a + ['/'] + after_a)[a.size] == '/' and (b + ['/'] + after_b)[b.size] == '/'
 }
 
+// The keys that begin with `a` sort together, starting at `a`.
 proof fn prefix_spans(a: [u8], b: [u8], c: [u8]) {
   require a.is_prefix_of(c)
 
