@@ -1,7 +1,8 @@
 # Notes
 
 ## Open questions
-- **Should a label be refused above code that isn't found as a block?** It isn't. A fence in a block quote (` > ```py `) and indented code are prose to this package, and a label above prose is only prose. So that code is left out with no warning, although rule 8 could be read to cover it. README.md warns of this.
+- **Is a root that one other chunk inserts a shared chunk?** It's taken for one, since its own file is a second copy, and rule 10 needs both to change alike. So lines can't be added at its very top or end through the built files: in the other file they land outside it, and the copies then differ.
+- **Which step has an edited block that comes before every marker?** The first step is returned, since that block is part of them all. No step is returned only if nothing changed, or the book has no steps.
 
 ## Rules that must always hold
 1. Every line of an inserted chunk gets the indentation of its reference, and is otherwise as I wrote it.
@@ -11,8 +12,10 @@
 5. Every output line leads back to the line of the document that it came from.
 6. Code is never left out silently: a chunk is in a file, or was replaced, or is listed as unused or undefined, or the document is refused.
 7. A document can't name a file outside the folder that I write to.
-8. A block that I labeled as a chunk is never dropped silently.
+8. A fenced block that I labeled as a chunk is never dropped silently, unless it's in a block quote or is a `markdown` example.
 9. No two files of an accepted book clash.
+10. When my edits are carried back, the book with the returned documents is accepted, and that version builds exactly the files that I handed in, apart from line endings and the spacing of blank lines. Its other files are as before.
+11. Unedited files change nothing, and an edit touches only lines of code in that version's blocks, and their fences' length.
 
 ## Other rules that a user would notice
 - Documents are Markdown, with one chunk to a fenced block. noweb's files, where `@` ends a chunk, are refused.
@@ -36,6 +39,7 @@
 - A header that's later in a `markdown` block, or in a comment there, is an example.
 - A header in the prose is refused if its line has nothing else but markup, as in `### <<a>>+=` or `<!-- <<a>>= -->`. One that's in a sentence or has code after it is only a mention, and so is one between backticks unless it labels a block.
 - A label's backticks may be runs of any length, and hold nothing but the header and spacing. A step's marker is never a label. A labeled block is refused even if it's empty, but one that's never closed, or has a mistyped or late header, is refused for that instead. `md` counts as `markdown`.
+- A label above quoted or indented code stays prose, as that code does, so neither is refused.
 - A step's marker needs one line to itself. One that shares its line, even with a fence, takes several or is mistyped is refused, unless it's mentioned at the start of a span in backticks. In a fenced block, it's only code.
 - A comment is a mistyped marker if it begins with the word `step`, or is one slip away from `step:`. So `<!-- stop: here -->` and `<!-- step through this -->` are refused. `<!-- steps to take -->` is prose, and so is a comment that has `step:` after other words.
 - Two documents can't have the same name, and nor can two steps.
@@ -44,3 +48,10 @@
 - A circle refuses each version that has it, even if no file uses it, and no other version. If there are several circles, one is named.
 - An undefined reference in an unused chunk is listed, but doesn't stop a build.
 - Files and unused chunks are listed in the order of their first blocks. Undefined references are listed chunk by chunk, in that order.
+- Where two diffs of an edited file are equally short, one that replaces a line is preferred to one that adds a line and deletes an equal neighbor. With over 500 changed lines, the diff may not be the shortest.
+- Two copies of a chunk have the same edits if they leave it with the same lines. The first copy's are written. If they differ, the chunk that's named is the one whose own blocks would change, and its two files are in the order of `files`, or are the same file.
+- A chunk's copies are counted in the built files, so one that a shared chunk inserts is shared too, and a reference in an unused chunk doesn't count.
+- A blank line can't be written where a reference's indentation has a no-break or other Unicode space, since it wouldn't be blank when it's built.
+- A byte order mark in an edited file is code, like any other character.
+- A closing fence that's long enough already isn't lengthened, and no fence is ever shortened.
+- When edits have several faults, a failure to build comes first. Then come each file's path and CRs, in the order handed in, and then lines and copies, in the order of `files`.
