@@ -66,6 +66,26 @@ pub fn Fence.without_margin(self, line: Str) -> Str {
   line[size..]
 }
 
+// Indents a line to the fence's column, unless it's empty.
+pub fn Fence.with_margin(self, line: Str) -> Text {
+  if line.is_empty() { "" } else { " ".repeat(@margin) + line }
+}
+
+// Returns how many marks the fences need, so that the line doesn't close or interrupt their block.
+pub fn Fence.size_to_hold(self, line: Str) -> Int {
+  if @is_closed_by(line) { return line.trim().size + 1 }
+  if @is_interrupted_by(line) and parse_fence(line) is some(next) { return next.marks.size + 1 }
+  @marks.size
+}
+
+// Returns the line of this block's opening or closing fence, with at least `size` marks.
+pub fn Fence.lengthened(self, line: Str, size: Int) -> Text {
+  mark = @marks[..1]
+  start = line.bytes.find_bytes(mark) else panic("a fence's line has its marks")
+  present = line.bytes[start..].find_where(byte => byte != mark[0]) else (line.size - start)
+  "{line[..start]}{mark.repeat(max(size - present, 0))}{line[start..]}"
+}
+
 // A fence can follow the marker of a list item, which counts as so many spaces.
 fn margin_of(line: Str) -> Text {
   var margin: Text = indent_of(line)

@@ -125,6 +125,13 @@ pub fn parse_content(line: Str) -> Content {
   if is_escaped(rest) { :code("{indent}{rest[1..]}") } else { :code(line) }
 }
 
+// Returns what to write in a block for a line of code, so that it isn't read as notation.
+pub fn escaped(code: Str) -> Text {
+  start = code.bytes.find_in(content_starts) else return code
+  with_escape = "{code[..start]}@{code[start..]}"
+  if code[..start].is_blank() and is_escaped(with_escape[start..]) { with_escape } else { code }
+}
+
 pub fn indent_of(line: Str) -> Str { line[..line.skip(0, blanks)] }
 
 // An @ only escapes what would otherwise be notation, so code such as Perl's @<<<< is left alone.

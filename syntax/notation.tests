@@ -37,3 +37,29 @@ test "an @ escapes a reference, a header or another escape" {
   expect parse_content("@<<a>>=") == :code("<<a>>=")
   expect parse_content("@@<<a>>") == :code("@<<a>>")
 }
+
+test "code is escaped if it would be read as a reference, a header or an escape" {
+  indent = each("", " \t", "\u{a0}", "\u{feff}")
+  code = each("<<a>>", "<< a >> += ", "@<<a>>", "@@<<a>>:=")
+  expect escaped(indent + code) == "{indent}@{code}"
+}
+
+test "other code is written as it is" {
+  code = each("", "f(<<a>>)", "x @<<a>>", "@property", "@ <<a>>", "@<<<<", "<<a>>= 1", "<<>>")
+  expect escaped(code) == code
+}
+
+test "any line of five scraps reads back once it's escaped, and isn't a header" {
+  scraps: List<Str> = ["", " ", "\u{200b}", "@", "<", "<<a>>", "=", "x"]
+  for number in 0..scraps.size.pow(5) {
+    code = List.filled_by(5, at => scraps[number / scraps.size.pow(at) % scraps.size]).join("")
+    expect parse_content(escaped(code)) == :code(code) and parse_header(escaped(code)) is none
+  }
+}
+
+test "no character can hide a header from the escape" {
+  for number in 0..0x10000 {
+    char = Char.of(u32(number)) else continue
+    expect parse_header(escaped("{char}<<a>>={char}")) is none
+  }
+}
