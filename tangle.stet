@@ -1,4 +1,5 @@
 // Assembles the named code chunks of Markdown documents into files, with a map back to the prose.
+// It also carries edits in those files back to the documents.
 //
 //     book = tangle.parse([tangle.Document { name: "guide.md", text }])
 //     for file in book.latest().files() { Console.print("{file.path}\n{file.text}") }
@@ -22,9 +23,13 @@ import ./assembly/meaning {
   has_circle, has_short_names, is_circle, is_defined, is_root, is_undefined,
 }
 import ./assembly/outline { Outline }
+import ./editing/changes { Changes, find_changes }
+import ./editing/placing { place_changes }
+import ./editing/refusal
 import ./syntax/document
-import ./syntax/reader { read_entries }
+import ./syntax/reader { Piece, read_entries }
 import ./syntax/roots { path_in }
+import ./syntax/writer { is_edited, rewritten }
 
 pub type Document = document.Document
 pub type Place = document.Place
@@ -34,18 +39,26 @@ pub type Reference = chunk.Reference
 pub type Circle = chunk.Circle
 pub type Unused = outline.Unused
 pub type FilePath = roots.FilePath
+pub type RefusedEdit = refusal.RefusedEdit
 
-// Documents that have been parsed.
-pub type Book { history: History }
+// Documents that have been parsed. Its versions share it, without copying it.
+pub type Book { history: Frozen<History>, documents: Frozen<List<Document>> }
   claim has_no_clash(@history.pieces)
 
 // The chunks as they stood at one point in a book. They have no circle.
-pub type Version { outline: Outline }
+pub type Version { outline: Outline, book: Book }
   claim has_no_clash(@outline.pieces)
   claim has_short_names(@outline.pieces)
 
 // What a root chunk expands to. Every line of the text ends with LF, and has one item in `sources`.
 pub data File { path: FilePath, text: Text, sources: List<Place> }
+
+// The whole text of a built file, as it is after editing.
+pub data EditedFile { path: Text, text: Text }
+
+// The documents that an edit changes, in the book's order, and the earliest step that has one of
+// the edited blocks. There's no such step if nothing changes, or the book has no steps.
+pub data Revision { documents: List<Document>, step: Text? }
 
 // What to do where a file needs a chunk that isn't defined.
 pub type IfUndefined = refuse | leave_out
@@ -81,7 +94,7 @@ pub fn parse(documents: [Document]) -> Book fails InvalidDocument {
 
   history = read_history(documents)
   check_roots(history.pieces)
-  Book { history }
+  Book { history: Frozen.of(history), documents: Frozen.of(copy documents) }
 }
 
 // Returns the version that has everything in the book.
@@ -92,7 +105,7 @@ pub fn Book.latest(self) -> Version fails Circle {
   claim fails == has_circle(pieces)
   claim if fails circle { is_circle(circle.references, pieces) }
 
-  Version { outline: Outline(@history.pieces) }
+  Version { outline: Outline(@history.pieces), book: self }
 }
 
 // Returns the names of the book's steps, in order.
@@ -108,7 +121,8 @@ pub fn Book.at_step(self, name: Str) -> Version fails UnknownStep | Circle {
   claim (fails Circle { .. }) == (is_known and has_circle(pieces))
   claim if fails Circle { references } { is_circle(references, pieces) }
 
-  Version { outline: Outline(@history.pieces_through(name) else fail UnknownStep { name }) }
+  outline = Outline(@history.pieces_through(name) else fail UnknownStep { name })
+  Version { outline, book: self }
 }
 
 // Returns every reference to a chunk that this version doesn't define.
@@ -192,6 +206,47 @@ pub fn Version.files(
   proof files_have_all_code(files, @outline)
   proof files_have_no_other_code(files, root_names, pieces)
   files
+}
+
+// Works out the documents that would build the edited files. They're compared with what `files`
+// returns for the same options, and a file that isn't given counts as unedited. README.md says
+// where each edit lands.
+pub fn Version.carry_back(
+  self,
+  edited: [EditedFile],
+  if_undefined: IfUndefined = :refuse,
+  max_bytes: Size = system.default_decode_limit,
+) -> Revision fails Undefined | TooLarge | RefusedEdit {
+  built = @files(if_undefined, max_bytes)
+  edits = place_changes(@outline, changes_in(built, edited))
+
+  pieces = @book.history.pieces
+  var edited_pieces = Map<Text, List<Piece>>(), step: Text? = none
+  for at, piece in pieces {
+    if not is_edited(piece, edits) { continue }
+    if edited_pieces.is_empty() { step = @book.history.first_step_with(at) }
+    edited_pieces.get_or_insert(piece.place.document, []).push(piece)
+  }
+
+  documents = @book.documents.value.filter_map(
+    each => rewritten(each, try edited_pieces.get(each.name), edits)
+  )
+
+  Revision { documents, step }
+}
+
+fn changes_in(built: [File], edited: [EditedFile]) -> Map<Text, Changes> fails RefusedEdit {
+  var positions = Map<Text, Size>()
+  for at, file in built { positions[file.path] = at }
+
+  var changes = Map<Text, Changes>()
+  for file in edited {
+    at = positions.get(file.path) else fail :unknown_path(file.path)
+    if changes.has(file.path) { fail :repeated_path(file.path) }
+    changes[file.path] = find_changes(file.path, built[at].text, file.text)
+  }
+
+  changes
 }
 
 // Returns where a line of the file was written, or none if the file has no such line. The first is

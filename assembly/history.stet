@@ -108,6 +108,12 @@ pub fn History.pieces_through(self, step: Str) -> [Piece]? {
   if next < @steps.size { @pieces[..@steps.value_at(next).first_piece] } else { @pieces[..] }
 }
 
+// Returns the first step whose version has the piece at this position. What comes before every
+// marker is part of the first step.
+pub fn History.first_step_with(self, piece: Size) -> Text? {
+  @steps.keys().first_where(step => @pieces_through(step) is some(pieces) and piece < pieces.size)
+}
+
 // A place names its document, so two with one name would make a source map ambiguous.
 fn check_document_names(documents: [Document]) {
   var seen = Set<Text>()
