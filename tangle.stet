@@ -23,7 +23,7 @@ import ./assembly/meaning {
   has_circle, has_short_names, is_circle, is_defined, is_root, is_undefined,
 }
 import ./assembly/outline { Outline }
-import ./editing/changes { Changes, find_changes }
+import ./editing/changes { Changes, comparable_lines, find_changes }
 import ./editing/placing { place_changes }
 import ./editing/refusal
 import ./syntax/document
@@ -45,8 +45,8 @@ pub type RefusedEdit = refusal.RefusedEdit
 pub type Book { history: Frozen<History>, documents: Frozen<List<Document>> }
   claim has_no_clash(@history.pieces)
 
-// The chunks as they stood at one point in a book. They have no circle.
-pub type Version { outline: Outline, book: Book }
+// The chunks as they stood at the end of a step, or of the whole book. They have no circle.
+pub type Version { outline: Outline, book: Book, step: Text? }
   claim has_no_clash(@outline.pieces)
   claim has_short_names(@outline.pieces)
 
@@ -105,7 +105,7 @@ pub fn Book.latest(self) -> Version fails Circle {
   claim fails == has_circle(pieces)
   claim if fails circle { is_circle(circle.references, pieces) }
 
-  Version { outline: Outline(@history.pieces), book: self }
+  Version { outline: Outline(@history.pieces), book: self, step: none }
 }
 
 // Returns the names of the book's steps, in order.
@@ -122,7 +122,7 @@ pub fn Book.at_step(self, name: Str) -> Version fails UnknownStep | Circle {
   claim if fails Circle { references } { is_circle(references, pieces) }
 
   outline = Outline(@history.pieces_through(name) else fail UnknownStep { name })
-  Version { outline, book: self }
+  Version { outline, book: self, step: name }
 }
 
 // Returns every reference to a chunk that this version doesn't define.
@@ -232,7 +232,37 @@ pub fn Version.carry_back(
     each => rewritten(each, try edited_pieces.get(each.name), edits)
   )
 
+  // The caller will overwrite its prose with these, so a bug here mustn't get that far.
+  if not @builds_edits(documents, built, edited) { panic("the new documents build other files") }
   Revision { documents, step }
+}
+
+// Whether the book is accepted with the revised documents in place of its own, and this version of
+// it then builds the edited files, and the others as they were built before.
+fn Version.builds_edits(self, revised: [Document], built: [File], edited: [EditedFile]) -> Bool {
+  var documents = Map.of(@book.documents.value, each => (each.name, each))
+  for each in revised { documents[each.name] = each }
+
+  rebuilt = {
+    book = parse(documents.values())
+    version = if @step is some(name) { book.at_step(name) } else { book.latest() }
+    version.files(:leave_out)
+  } catch _ {
+    return false
+  }
+
+  if rebuilt.map(file => file.path) != built.map(file => file.path) { return false }
+  texts = Map.of(edited, file => (file.path, file.text))
+  for at, file in rebuilt {
+    is_right = match texts.get(file.path) {
+      some(text) => comparable_lines(file.text) == comparable_lines(text)
+      none => file.text == built[at].text
+    }
+
+    if not is_right { return false }
+  }
+
+  true
 }
 
 fn changes_in(built: [File], edited: [EditedFile]) -> Map<Text, Changes> fails RefusedEdit {
