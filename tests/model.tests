@@ -3,11 +3,11 @@
 import random
 import tangle { Circle, Document, InvalidDocument, Place, Undefined, Version }
 
-data Line { indent: Text, text: Text, is_reference: Bool, place: Place }
-data Block { name: Text, operator: Text, step: Int, lines: List<Line> }
+pub data Line { indent: Text, text: Text, is_reference: Bool, place: Place }
+pub data Block { name: Text, operator: Text, step: Int, header: Place, lines: List<Line> }
 
 // Step 0 is what comes before the first marker.
-data Sample {
+pub data Sample {
   documents: List<Document>,
   blocks: List<Block> = [],
   last_step: Int = 0,
@@ -15,7 +15,7 @@ data Sample {
 }
 
 // What might have been typed in place of one line.
-data Mistake { place: Place, text: Text }
+pub data Mistake { place: Place, text: Text }
 
 const names: List<Text> = ["file: f", "file: g", "a", "b", "c d", "é"]
 const indents: List<Text> = ["", "", " ", "    ", "\t", " \t"]
@@ -29,7 +29,7 @@ const prose: List<Text> = [
   "`````markdown\n<!-- step: 1 -->\n```c\n<<a>>=\n```\n`````",
 ]
 
-fn pick(edit rng: random.Rng, choices: [Text]) -> Text { choices[rng.below(choices.size)] }
+pub fn pick(edit rng: random.Rng, choices: [Text]) -> Text { choices[rng.below(choices.size)] }
 
 fn Sample.write(edit self, line: Str) -> Place {
   edit document = @documents[@documents.size - 1]
@@ -75,10 +75,10 @@ fn Sample.write_block(edit self, edit rng: random.Rng, number: Int, operator: St
 
   closing = @write("{margin}{fence}")
   @mistakes.push(Mistake { place: closing, text: "" })
-  @blocks.push(Block { name: names[number], operator, step: @last_step, lines })
+  @blocks.push(Block { name: names[number], operator, step: @last_step, header, lines })
 }
 
-fn random_sample(seed: Int) -> Sample {
+pub fn random_sample(seed: Int) -> Sample {
   var rng = random.new(u64(seed))
   var sample = Sample { documents: [Document { name: "0.md", text: "" }] }
   for n in 1..rng.below(30) {
@@ -101,7 +101,7 @@ fn random_sample(seed: Int) -> Sample {
   sample
 }
 
-fn lines_of(blocks: [Block], name: Str) -> List<Line> {
+pub fn lines_of(blocks: [Block], name: Str) -> List<Line> {
   own = blocks.filter(block => block.name == name)
   kept = own[(own.find_last_where(block => block.operator == ":=") else 0)..]
   ordered =
