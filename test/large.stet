@@ -1,5 +1,5 @@
 // Builds books that are far larger than a real one, in each direction that a book can grow.
-import tangle { Circle, Document, File, InvalidDocument }
+import tangle { Circle, Document, EditedFile, File, InvalidDocument }
 
 fn block(header: Str, code: Str) -> Text { "Some prose.\n\n```\n{header}\n{code}\n```\n" }
 
@@ -22,6 +22,79 @@ fn chain(length: Int, last: Str) -> Text {
   block("<<file: f>>=", "<<0>>")
     + repeated(length, n => block("<<{n}>>=", " <<{n + 1}>>"))
     + block("<<{length}>>=", last)
+}
+
+// Returns the document once the file f has been edited to the given text.
+fn carry_back(text: Str, edited: Str) -> Text {
+  version = tangle.parse([Document { name: "large.md", text }]).latest()
+  version.carry_back([EditedFile { path: "f", text: edited }], :leave_out).documents[0].text
+}
+
+// The root inserts a chunk with these lines, which are in blocks of ten.
+fn book_of(count: Int, line_for: fn(Int) -> Text) -> Text {
+  block("<<file: f>>=", "  <<a>>") + repeated(count / 10, tens => {
+    code = List.filled_by(10, n => line_for(10 * tens + n)).join("\n")
+    block(if tens == 0 { "<<a>>=" } else { "<<a>>+=" }, code)
+  })
+}
+
+// Each chunk includes the next twice, so there are 2^times copies of the last one's code.
+fn doubling(name: Str, times: Int, last: Str) -> Text {
+  repeated(times, n => block("<<{name}{n}>>=", "<<{name}{n + 1}>>\n<<{name}{n + 1}>>"))
+    + block("<<{name}{times}>>=", last)
+}
+
+fn verify_edits() {
+  verify("100 scattered edits to 100,000 lines", () => {
+    before = book_of(100_000, n => "total += {n % 997}")
+    after = book_of(100_000, n => if n % 1000 == 5 { "fixed" } else { "total += {n % 997}" })
+    carry_back(before, build(after)[0].text) == after
+  })
+
+  verify("100 scattered edits to 100,000 equal lines", () => {
+    edited = repeated(100_000, n => if n % 1000 == 5 { "  fixed\n" } else { "  x\n" })
+    build(carry_back(book_of(100_000, _ => "x"), edited))[0].text == edited
+  })
+
+  for count in [5000, 100_000] {
+    verify("{count.with_commas()} lines that are wholly rewritten", () => {
+      after = book_of(count, n => "new {n}")
+      carry_back(book_of(count, n => "old {n}"), build(after)[0].text) == after
+    })
+
+    verify("{count.with_commas()} lines that are shuffled", () => {
+      edited = repeated(count, n => "  {n * 7919 % count}\n")
+      build(carry_back(book_of(count, n => "{n}"), edited))[0].text == edited
+    })
+  }
+
+  verify("100,000 lines that are added below chunks nested 100,000 deep", () => {
+    added = "y\n".repeat(100_000)
+    edited = " ".repeat(100_000) + "x\n" + added
+    text = chain(100_000, "x")
+    carry_back(text, edited) == text.replace(" <<1>>\n", " <<1>>\n{added}")
+  })
+
+  verify("one edit to 131,072 copies, past long chains and countless empty chunks", () => {
+    text = block("<<file: f>>=", "<<copy0>>")
+      + doubling("copy", 17, "<<alias0>>")
+      + repeated(10_000, n => block("<<alias{n}>>=", "<<alias{n + 1}>>"))
+      + block("<<alias10000>>=", "<<empty0>>\n".repeat(10_000) + "old")
+      + doubling("empty", 100, "<<undefined>>")
+    carry_back(text, "new\n".repeat(131_072)) == text.replace("old", "new")
+  })
+
+  verify("an edit to each of 100,000 files", () => {
+    text = repeated(100_000, n => "<!-- step: {n} -->\n" + block("<<file: {n}>>=", "old"))
+    edited = List.filled_by(100_000, n => EditedFile { path: "{n}", text: "new" })
+    revision = tangle.parse([Document { name: "large.md", text }]).latest().carry_back(edited)
+    revision.documents[0].text == text.replace("old", "new")
+  })
+
+  verify("a typed fence of ten megabytes", () => {
+    fence = "`".repeat(10_000_000)
+    carry_back("```\n<<file: f>>=\n```", fence) == "`{fence}\n<<file: f>>=\n{fence}\n`{fence}"
+  })
 }
 
 fn main() {
@@ -82,4 +155,6 @@ fn main() {
       build(line + "\n" + block("<<file: f>>=", line))[0].text == line + "\n"
     })
   })
+
+  verify_edits()
 }
