@@ -41,12 +41,12 @@ pub type Unused = outline.Unused
 pub type FilePath = roots.FilePath
 pub type RefusedEdit = refusal.RefusedEdit
 
-// Documents that have been parsed. Its versions share it, without copying it.
-pub type Book { history: Frozen<History>, documents: Frozen<List<Document>> }
+// Documents that have been parsed. Its versions share their text.
+pub type Book { history: History, documents: Frozen<List<Document>> }
   claim has_no_clash(@history.pieces)
 
 // The chunks as they stood at the end of a step, or of the whole book. They have no circle.
-pub type Version { outline: Outline, book: Book, step: Text? }
+pub type Version { outline: Outline, documents: Frozen<List<Document>>, step: Text? }
   claim has_no_clash(@outline.pieces)
   claim has_short_names(@outline.pieces)
 
@@ -94,7 +94,7 @@ pub fn parse(documents: [Document]) -> Book fails InvalidDocument {
 
   history = read_history(documents)
   check_roots(history.pieces)
-  Book { history: Frozen.of(history), documents: Frozen.of(copy documents) }
+  Book { history, documents: Frozen.of(copy documents) }
 }
 
 // Returns the version that has everything in the book.
@@ -105,7 +105,7 @@ pub fn Book.latest(self) -> Version fails Circle {
   claim fails == has_circle(pieces)
   claim if fails circle { is_circle(circle.references, pieces) }
 
-  Version { outline: Outline(@history.pieces), book: self, step: none }
+  Version { outline: Outline(@history.pieces), documents: @documents, step: none }
 }
 
 // Returns the names of the book's steps, in order.
@@ -122,7 +122,7 @@ pub fn Book.at_step(self, name: Str) -> Version fails UnknownStep | Circle {
   claim if fails Circle { references } { is_circle(references, pieces) }
 
   outline = Outline(@history.pieces_through(name) else fail UnknownStep { name })
-  Version { outline, book: self, step: name }
+  Version { outline, documents: @documents, step: name }
 }
 
 // Returns every reference to a chunk that this version doesn't define.
@@ -220,17 +220,17 @@ pub fn Version.carry_back(
   built = @files(if_undefined, max_bytes)
   edits = place_changes(@outline, changes_in(built, edited))
 
-  pieces = @book.history.pieces
+  // A version doesn't keep the book's blocks, which would cost every build their memory.
+  history = read_history(@documents.value) catch _ { panic("these documents were accepted") }
   var edited_pieces = Map<Text, List<Piece>>(), step: Text? = none
-  for at, piece in pieces {
+  for at, piece in history.pieces {
     if not is_edited(piece, edits) { continue }
-    if edited_pieces.is_empty() { step = @book.history.first_step_with(at) }
+    if edited_pieces.is_empty() { step = history.first_step_with(at) }
     edited_pieces.get_or_insert(piece.place.document, []).push(piece)
   }
 
-  documents = @book.documents.value.filter_map(
-    each => rewritten(each, try edited_pieces.get(each.name), edits)
-  )
+  documents =
+    @documents.value.filter_map(each => rewritten(each, try edited_pieces.get(each.name), edits))
 
   // The caller will overwrite its prose with these, so a bug here mustn't get that far.
   if not @builds_edits(documents, built, edited) { panic("the new documents build other files") }
@@ -240,7 +240,7 @@ pub fn Version.carry_back(
 // Whether the book is accepted with the revised documents in place of its own, and this version of
 // it then builds the edited files, and the others as they were built before.
 fn Version.builds_edits(self, revised: [Document], built: [File], edited: [EditedFile]) -> Bool {
-  var documents = Map.of(@book.documents.value, each => (each.name, each))
+  var documents = Map.of(@documents.value, each => (each.name, each))
   for each in revised { documents[each.name] = each }
 
   rebuilt = {
