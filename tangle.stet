@@ -217,6 +217,14 @@ pub fn Version.carry_back(
   if_undefined: IfUndefined = :refuse,
   max_bytes: Size = system.default_decode_limit,
 ) -> Revision fails Undefined | TooLarge | RefusedEdit {
+  claim (fails Undefined { .. }) == (@files(if_undefined, max_bytes) fails Undefined { .. })
+  claim (fails TooLarge { .. }) == (@files(if_undefined, max_bytes) fails TooLarge { .. })
+  claim if succeeds {
+    @files(if_undefined, max_bytes) succeeds
+      and have_paths_of(edited, @files(if_undefined, max_bytes))
+      and @builds_edits(result.documents, @files(if_undefined, max_bytes), edited)
+  }
+
   built = @files(if_undefined, max_bytes)
   edits = place_changes(@outline, changes_in(built, edited))
 
@@ -266,6 +274,8 @@ fn Version.builds_edits(self, revised: [Document], built: [File], edited: [Edite
 }
 
 fn changes_in(built: [File], edited: [EditedFile]) -> Map<Text, Changes> fails RefusedEdit {
+  claim if succeeds { have_paths_of(edited, built) }
+
   var positions = Map<Text, Size>()
   for at, file in built { positions[file.path] = at }
 
@@ -285,4 +295,12 @@ pub fn File.source_of(self, line: Int) -> Place? {
   claim result == if 1 <= line <= @sources.size { @sources[line - 1] } else { none }
 
   if line < 1 { none } else { @sources.get(line - 1) }
+}
+
+// Each edited file is one of those that were built, and none is given twice.
+spec fn have_paths_of(edited: [EditedFile], built: [File]) -> Bool {
+  every j, file in edited {
+    (any each in built { each.path == file.path })
+      and every i in 0..j { edited[i].path != file.path }
+  }
 }

@@ -111,6 +111,16 @@ pub fn History.pieces_through(self, step: Str) -> [Piece]? {
 // Returns the first step whose version has the piece at this position. What comes before every
 // marker is part of the first step.
 pub fn History.first_step_with(self, piece: Size) -> Text? {
+  claim if result is some(step) {
+    marker_of(@entries, step) is not none and piece < pieces_in_step(@entries, step).size
+  }
+
+  claim every at in 0..@steps.size {
+    if piece < pieces_in_step(@entries, @steps.key_at(at)).size {
+      result is some(step) and @steps.position(step) is some(found) and found <= at
+    }
+  }
+
   @steps.keys().first_where(step => @pieces_through(step) is some(pieces) and piece < pieces.size)
 }
 

@@ -16,15 +16,29 @@ pub fn is_edited(piece: Piece, edits: Edits) -> Bool {
 
 // Returns the document with its edits made in the given pieces, which were read from it.
 pub fn rewritten(document: Document, pieces: [Piece], edits: Edits) -> Document {
-  lines = document.text.lines()
+  Document { name: document.name, text: rewritten_lines(document.text, pieces, edits).join("") }
+}
 
-  // Each line's bytes, with its ending. An edit can leave several lines in one's place, or none.
-  var texts = document.text.split_inclusive('\n').map(line => copy line)
+// Returns what takes the place of each line and its ending, which may be several lines or none.
+fn rewritten_lines(text: Str, pieces: [Piece], edits: Edits) -> List<Text> {
+  spec original = text.split_inclusive('\n')
+
+  // The prose, the other blocks and the lines that aren't edited keep every byte.
+  claim result.size == original.size and every at in 0..original.size {
+    result[at] == original[at] or any piece in pieces { may_touch(piece, edits, text.lines(), at) }
+  }
+
+  lines = text.lines()
+  var texts = text.split_inclusive('\n').map(line => copy line)
   for piece in pieces { rewrite_block(edit texts, lines, piece, edits) }
-  Document { name: document.name, text: texts.join("") }
+  texts
 }
 
 fn rewrite_block(edit texts: List<Text>, lines: [Str], piece: Piece, edits: Edits) {
+  claim texts.size == (old texts).size and every at in 0..texts.size {
+    texts[at] == (old texts)[at] or may_touch(piece, edits, lines, at)
+  }
+
   header = piece.place.line - 1
   closing = header + piece.lines.size + 1
   opening = lines[..header].find_last_where(line => not line.is_blank())
@@ -45,4 +59,20 @@ fn rewrite_block(edit texts: List<Text>, lines: [Str], piece: Piece, edits: Edit
 
   texts[opening] = fence.lengthened(texts[opening], fence_size)
   texts[closing] = fence.lengthened(texts[closing], fence_size)
+}
+
+// The claims above are written in terms of this definition, which is never compiled.
+
+// Whether the line at this position is one of the block's fences, or is in it and has an edit.
+spec fn may_touch(piece: Piece, edits: Edits, lines: [Str], at: Int) -> Bool {
+  header = piece.place.line - 1
+  closing = header + piece.lines.size + 1
+  is_opening = 0 <= at < header <= lines.size
+    and parse_fence(lines[at]) is not none
+    and every between in at + 1..header { lines[between].is_blank() }
+  has_edit = any place, _ in edits {
+    place.document == piece.place.document and place.line == at + 1
+  }
+
+  is_opening or at == closing or (header <= at < closing and has_edit)
 }
