@@ -50,6 +50,7 @@
 - Files and unused chunks are listed in the order of their first blocks. Undefined references are listed chunk by chunk, in that order.
 - Where two diffs of an edited file are equally short, one that replaces a line is preferred to one that adds a line and deletes an equal neighbor. With over 500 changed lines, the diff may not be the shortest.
 - Two copies of a chunk have the same edits if they leave it with the same lines. The first copy's are written. If they differ, the chunk that's named is the one whose own blocks would change, and its two files are in the order of `files`, or are the same file.
+- The diff knows nothing of chunks. So where copies are next to each other, it may match one's lines with the other's, and the same edits in both are then refused as different.
 - A chunk's copies are counted in the built files, so one that a shared chunk inserts is shared too, and a reference in an unused chunk doesn't count.
 - A blank line can't be written where a reference's indentation has a no-break or other Unicode space, since it wouldn't be blank when it's built.
 - A byte order mark in an edited file is code, like any other character.
