@@ -1,8 +1,7 @@
 # Notes
 
 ## Open questions
-- **Is a root that one other chunk inserts a shared chunk?** It's taken for one, since its own file is a second copy, and rule 10 needs both to change alike. So lines can't be added at its very top or end through the built files: in the other file they land outside it, and the copies then differ.
-- **Which step has an edited block that comes before every marker?** The first step is returned, since that block is part of them all. No step is returned only if nothing changed, or the book has no steps.
+- **What should a step's folder be, if its name can't be one?** The ticket puts the name in the path as it is, but a step may be named `..` or `/etc`, which would break rule 7, and `One` and `one` may both be steps, which would break rule 9. So `step_files` fails at a step if one of its paths would be refused as a root's, or clashes with an earlier file's. That includes any name with a colon, such as `Part 1: setup`, since a file's path never has one. No name is rewritten, and the other calls accept such books.
 
 ## Rules that must always hold
 1. Every line of an inserted chunk gets the indentation of its reference, and is otherwise as I wrote it.
@@ -11,11 +10,13 @@
 4. Chunks that include each other are refused, and I'm told the whole circle.
 5. Every output line leads back to the line of the document that it came from.
 6. Code is never left out silently: a chunk is in a file, or was replaced, or is listed as unused or undefined, or the document is refused.
-7. A document can't name a file outside the folder that I write to.
+7. A document can't name a file outside the folder that I write to, by a root's path or by a step's name.
 8. A fenced block that I labeled as a chunk is never dropped silently, unless it's in a block quote or is a `markdown` example.
-9. No two files of an accepted book clash.
+9. No two files of an accepted book clash, in one version or across the steps' folders.
 10. When my edits are carried back, the book with the returned documents is accepted, and that version builds exactly the files that I handed in, apart from line endings and the spacing of blank lines. Its other files are as before.
 11. Unedited files change nothing, and an edit touches only lines of code in that version's blocks, and their fences' length.
+12. The steps' folders have every file of every step, in order, each with the same text and source map as when I build its step alone. Their text together is within my limit on bytes.
+13. If a step can't be given, I get no folders. I'm told the earliest such step, with all the detail that building it alone would give.
 
 ## Other rules that a user would notice
 - Documents are Markdown, with one chunk to a fenced block. noweb's files, where `@` ends a chunk, are refused.
@@ -52,7 +53,11 @@
 - Two copies of a chunk have the same edits if they leave it with the same lines. The first copy's are written. If they differ, the chunk that's named is the one whose own blocks would change, and its two files are in the order of `files`, or are the same file.
 - The diff knows nothing of chunks. So where copies are next to each other, it may match one's lines with the other's, and the same edits in both are then refused as different.
 - A chunk's copies are counted in the built files, so one that a shared chunk inserts is shared too, and a reference in an unused chunk doesn't count.
+- A root that another chunk inserts is shared, since its own file is a second copy.
+- An edit to a block that comes before every marker returns the first step. No step is returned only if nothing changed, or the book has no steps.
 - A blank line can't be written where a reference's indentation has a no-break or other Unicode space, since it wouldn't be blank when it's built.
 - A byte order mark in an edited file is code, like any other character.
 - A closing fence that's long enough already isn't lengthened, and no fence is ever shortened.
 - When edits have several faults, a failure to build comes first. Then come each file's path and CRs, in the order handed in, and then lines and copies, in the order of `files`.
+- A step's name that has a slash makes nested folders, which may be inside another step's, so long as no files clash. A step with no roots may have any name.
+- When a step's folder has several faults, a circle comes first, then undefined references, then the limit on bytes, and then each file's path, in the order of `files`. A clash is reported with the first of the earlier files that it's with.
