@@ -83,6 +83,29 @@ TooLarge is Shown {
   }
 }
 
+// The earliest step whose folder can't be given.
+pub data FailedStep { step: Text, reason: StepFault }
+
+// The first three are what building the step alone fails with. A path here has its step's folder.
+pub type StepFault =
+  | circle(Circle)
+  | undefined(Undefined)
+  | too_large(TooLarge)
+  | unsafe_path(path: Text)
+
+FailedStep is Shown {
+  fn text(self) -> Text {
+    why = match @reason {
+      :circle(circle) => "{circle}"
+      :undefined(undefined) => "{undefined}"
+      :too_large(too_large) => "{too_large}"
+      :unsafe_path(path) => "\"{path}\" isn't a plain relative path, so the step needs another name"
+    }
+
+    "at the step \"{@step}\", {why}"
+  }
+}
+
 // Reads the documents as one book, in the order given.
 pub fn parse(documents: [Document]) -> Book fails InvalidDocument {
   claim if succeeds { result.history.entries == entries_in(documents) }
@@ -123,6 +146,38 @@ pub fn Book.at_step(self, name: Str) -> Version fails UnknownStep | Circle {
 
   outline = Outline(@history.pieces_through(name) else fail UnknownStep { name })
   Version { outline, documents: @documents, step: name }
+}
+
+// Returns the files of each step in turn, in a folder that has the step's name. The options are
+// those of `Version.files`, and max_bytes limits the text of all the steps' files together.
+pub fn Book.step_files(
+  self,
+  if_undefined: IfUndefined = :refuse,
+  max_bytes: Size = system.default_decode_limit,
+) -> List<File> fails FailedStep {
+  var files = List<File>(), room = max_bytes
+  for step in @steps() {
+    built = @at_step(step).files(if_undefined, room) catch failure {
+      reason: StepFault = match take failure {
+        Circle(circle) => :circle(circle)
+        Undefined(undefined) => :undefined(undefined)
+        TooLarge(_) => :too_large(TooLarge { max_bytes })
+        UnknownStep(_) => panic("the book lists this step")
+      }
+
+      fail FailedStep { step, reason }
+    }
+
+    for file in take built {
+      // A step may have any name, even one such as "..", which leads out of the caller's folder.
+      joined = "{step}/{file.path}"
+      path = FilePath.of(joined) else fail FailedStep { step, reason: :unsafe_path(joined) }
+      room -= file.text.size
+      files.push(File { path, text: take file.text, sources: take file.sources })
+    }
+  }
+
+  files
 }
 
 // Returns every reference to a chunk that this version doesn't define.
