@@ -10,7 +10,7 @@ pub module
 
 import system
 import ./assembly/chunk { list_references }
-import ./assembly/clashes { check_roots, has_no_clash, paths_clash }
+import ./assembly/clashes { Paths, check_roots, has_no_clash, is_clash, paths_clash }
 import ./assembly/history {
   History, entries_in, marker_of, pieces_in, pieces_in_step, read_history,
 }
@@ -92,6 +92,7 @@ pub type StepFault =
   | undefined(Undefined)
   | too_large(TooLarge)
   | unsafe_path(path: Text)
+  | clashing_paths(path: Text, earlier_path: Text)
 
 FailedStep is Shown {
   fn text(self) -> Text {
@@ -100,6 +101,8 @@ FailedStep is Shown {
       :undefined(undefined) => "{undefined}"
       :too_large(too_large) => "{too_large}"
       :unsafe_path(path) => "\"{path}\" isn't a plain relative path, so the step needs another name"
+      :clashing_paths(path, earlier_path) =>
+        "\"{path}\" clashes with \"{earlier_path}\", since some disks can't hold both"
     }
 
     "at the step \"{@step}\", {why}"
@@ -155,7 +158,7 @@ pub fn Book.step_files(
   if_undefined: IfUndefined = :refuse,
   max_bytes: Size = system.default_decode_limit,
 ) -> List<File> fails FailedStep {
-  var files = List<File>(), room = max_bytes
+  var files = List<File>(), paths = Paths(), room = max_bytes
   for step in @steps() {
     built = @at_step(step).files(if_undefined, room) catch failure {
       reason: StepFault = match take failure {
@@ -172,6 +175,13 @@ pub fn Book.step_files(
       // A step may have any name, even one such as "..", which leads out of the caller's folder.
       joined = "{step}/{file.path}"
       path = FilePath.of(joined) else fail FailedStep { step, reason: :unsafe_path(joined) }
+
+      // One version's files never clash, but those of the steps "a" and "A" would.
+      if not paths.add(path) {
+        earlier = files.first_where(each => is_clash(each.path, path)) else panic("one clashes")
+        fail FailedStep { step, reason: :clashing_paths(path, earlier.path) }
+      }
+
       room -= file.text.size
       files.push(File { path, text: take file.text, sources: take file.sources })
     }

@@ -8,6 +8,21 @@ import ../syntax/roots { dots_and_spaces, path_in }
 // total size would grow with the square of its depth.
 type Roots = SortedMap<List<u8>, Text>
 
+// Paths of which no two clash.
+pub type Paths { by_key: Roots }
+
+pub fn Paths.new() -> Paths { Paths { by_key: Roots.new() } }
+
+// Adds a path, or returns false if it clashes with one that's there, as it would with itself.
+pub fn Paths.add(edit self, path: Str) -> Bool {
+  key = key_of(path)
+  if has_overlap(@by_key, key) { return false }
+  _ = @by_key.put(key, path)
+  true
+}
+
+pub fn is_clash(a: Str, b: Str) -> Bool { overlap(key_of(a), key_of(b)) }
+
 // Refuses the first root that clashes with an earlier one.
 pub fn check_roots(pieces: [Piece]) fails InvalidDocument {
   claim succeeds == has_no_clash(pieces)

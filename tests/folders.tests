@@ -136,6 +136,42 @@ test "an unusual name is kept as it is, if its paths are plain" {
   expect paths_in(marker(name) + block("<<file: f>>=")) == ["{name}/f"]
 }
 
+test "a step fails if one of its files would clash with an earlier step's" {
+  (first, second, root, path, earlier) = each(
+    ("one", "One", "g", "One/f", "one/f"),
+    ("one", "one.", "g", "one./f", "one/f"),
+    ("a", "a/f", "g", "a/f/f", "a/f"),
+    ("a/b", "a", "b/f", "a/b/f", "a/b/f"),
+    ("a/b", "a", "B", "a/B", "a/b/f"),
+  )
+
+  text = marker(first) + block("<<file: f>>=") + marker(second) + block("<<file: {root}>>=")
+  expect failure_of(text) == FailedStep { step: second, reason: :clashing_paths(path, earlier) }
+  expect book_of(text).at_step(second).files().size == 2
+}
+
+test "a clash names the first of the earlier files that it's with" {
+  text = marker("a/b")
+    + block("<<file: z>>=")
+    + block("<<file: f>>=")
+    + marker("a")
+    + block("<<file: b>>=")
+  expect failure_of(text).reason == :clashing_paths("a/b", "a/b/z")
+}
+
+test "steps whose names look alike are accepted, if their files don't clash" {
+  root = block("<<file: f>>=")
+  expect paths_in(marker("a") + marker("A") + root) == ["A/f"]
+  second = each("a/b", "A/b", "ab", "a.b")
+  expect paths_in(marker("a") + root + marker(second)) == ["a/f", "{second}/f"]
+}
+
+test "a clash is reported before a later step's fault, and after its own step's failure to build" {
+  text = text_with([(10, "<!-- step: One -->")])
+  expect failure_of(text + marker("three") + block("<<body>>+=\n<<body>>")).step == "One"
+  expect failure_of(text, 7) == too_large("One", 7)
+}
+
 test "each failure says which step failed, and why" {
   expect "{failure_of(text_with([(13, "<<body>>")]))}"
     == "at the step \"two\", chunks include each other: <<body>> includes <<body>> at d.md:13"
@@ -145,4 +181,6 @@ test "each failure says which step failed, and why" {
     == "at the step \"two\", the files would be larger than max_bytes, which is 7"
   expect "{failure_of(text_with([(1, "<!-- step: .. -->")]))}"
     == "at the step \"..\", \"../m.py\" isn't a plain relative path, so the step needs another name"
+  expect "{failure_of(text_with([(1, "<!-- step: Two -->")]))}"
+    == "at the step \"two\", \"two/m.py\" clashes with \"Two/m.py\", since some disks can't hold both"
 }
