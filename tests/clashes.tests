@@ -53,7 +53,7 @@ fn names_on_disk(path: Str) -> List<Text> {
   })
 }
 
-fn is_at_or_in(path: Str, other: Str) -> Bool {
+pub fn is_at_or_in(path: Str, other: Str) -> Bool {
   names_on_disk(path).starts_with(names_on_disk(other))
 }
 
