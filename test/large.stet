@@ -1,5 +1,5 @@
 // Builds books that are far larger than a real one, in each direction that a book can grow.
-import tangle { Circle, Document, EditedFile, File, InvalidDocument }
+import tangle { Circle, Document, EditedFile, FailedStep, File, InvalidDocument }
 
 fn block(header: Str, code: Str) -> Text { "Some prose.\n\n```\n{header}\n{code}\n```\n" }
 
@@ -97,6 +97,46 @@ fn verify_edits() {
   })
 }
 
+fn step_files(text: Str, max_bytes: Size) -> List<File> {
+  tangle.parse([Document { name: "large.md", text }]).step_files(max_bytes: max_bytes)
+}
+
+fn verify_folders() {
+  verify("folders for 1,000 steps that each add a file", () => {
+    text = repeated(1000, n => "<!-- step: {n} -->\n" + block("<<file: {n}>>=", "x"))
+    files = step_files(text, 1_001_000)
+    files.size == 500_500 and files.last()?.path == "999/999"
+  })
+
+  verify("folders for 100,000 steps, of which the last clashes with the first", () => {
+    steps = repeated(100_000, n => "<!-- step: s{n} -->\n") + "<!-- step: S0 -->"
+    _ = step_files(block("<<file: f>>=", "x") + steps, 1_000_000) catch FailedStep(failed) {
+      return failed.reason is :clashing_paths("S0/f", "s0/f")
+    }
+
+    false
+  })
+
+  verify("folders for 100 steps of 10,000 lines", () => {
+    steps = repeated(100, n => "<!-- step: {n} -->\n")
+    files = step_files(book_of(10_000, _ => "x") + steps, 4_000_000)
+    files.sum(file => file.sources.size) == 1_000_000
+  })
+
+  verify("a limit on folders, where the second step doubles a hundred times", () => {
+    text = "<!-- step: 1 -->\n"
+      + block("<<file: f>>=", "x")
+      + "<!-- step: 2 -->\n"
+      + block("<<file: f>>+=", "<<copy0>>")
+      + doubling("copy", 100, "x")
+    _ = step_files(text, 1_000_000) catch FailedStep(failed) {
+      return failed.step == "2" and failed.reason is :too_large(_)
+    }
+
+    false
+  })
+}
+
 fn main() {
   verify("a million lines in 100,000 additions", () => {
     lines = "total += price * quantity\n".repeat(9) + "total += 1"
@@ -157,4 +197,5 @@ fn main() {
   })
 
   verify_edits()
+  verify_folders()
 }
