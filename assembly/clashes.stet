@@ -9,19 +9,38 @@ import ../syntax/roots { dots_and_spaces, path_in }
 type Roots = SortedMap<List<u8>, Text>
 
 // Paths of which no two clash.
-pub type Paths { by_key: Roots }
+pub type Paths { by_key: Roots, pub readonly added: ProofOnly<List<Text>> = proof_only([]) }
+  claim are_apart(@by_key)
+  claim every path in @added {
+    any entry in @by_key.entries() { entry.key == key_for(path.bytes) }
+  }
+  claim every entry in @by_key.entries() {
+    any path in @added { entry.key == key_for(path.bytes) }
+  }
 
-pub fn Paths.new() -> Paths { Paths { by_key: Roots.new() } }
+pub fn Paths.new() -> Paths {
+  claim result.added.size == 0
+
+  Paths { by_key: Roots.new() }
+}
 
 // Adds a path, or returns false if it clashes with one that's there, as it would with itself.
 pub fn Paths.add(edit self, path: Str) -> Bool {
+  claim result == every other in old @added { not paths_clash(other.bytes, path.bytes) }
+  claim @added == if result { old @added + [path] } else { old @added }
+
   key = key_of(path)
   if has_overlap(@by_key, key) { return false }
   _ = @by_key.put(key, path)
+  @added = proof_only(@added + [path])
   true
 }
 
-pub fn is_clash(a: Str, b: Str) -> Bool { overlap(key_of(a), key_of(b)) }
+pub fn is_clash(a: Str, b: Str) -> Bool {
+  claim result == paths_clash(a.bytes, b.bytes)
+
+  overlap(key_of(a), key_of(b))
+}
 
 // Refuses the first root that clashes with an earlier one.
 pub fn check_roots(pieces: [Piece]) fails InvalidDocument {

@@ -4,6 +4,7 @@ import ../syntax/document { Place }
 import ../syntax/reader { Line, Piece }
 import ../syntax/roots { path_in }
 import ../tangle { File }
+import ./clashes { paths_clash }
 import ./meaning {
   OutputLine, is_root, lines_of, output_of, output_of_line, output_to_depth, refers_to, sources_of,
   text_of,
@@ -20,6 +21,29 @@ pub spec fn are_files_of(files: [File], root_names: [Text], pieces: [Piece]) -> 
 
 pub spec fn size_of(root_names: [Text], pieces: [Piece]) -> Int {
   root_names.sum(name => text_of(output_of(pieces, name)).size)
+}
+
+// A file, as a proof describes it.
+pub spec data Contents { path: [u8], text: [u8], sources: [Place] }
+
+pub spec fn contents_of(file: File) -> Contents {
+  Contents { path: file.path.bytes, text: file.text.bytes, sources: file.sources }
+}
+
+// The roots' files, as `are_files_of` has them, but in a folder.
+pub spec fn in_folder(folder: Text, root_names: [Text], pieces: [Piece]) -> [Contents] {
+  root_names.map(name => Contents {
+    path: folder.bytes + ['/'] + (path_in(name) else "").bytes,
+    text: text_of(output_of(pieces, name)),
+    sources: sources_of(output_of(pieces, name)),
+  })
+}
+
+// No file can overwrite another, or take the place of its folder.
+pub spec fn can_coexist(files: [File]) -> Bool {
+  every j in 0..files.size {
+    every i in 0..j { not paths_clash(files[i].path.bytes, files[j].path.bytes) }
+  }
 }
 
 // Each line of code is in a file, unless its block was replaced or its chunk is listed as unused.
