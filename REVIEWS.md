@@ -56,3 +56,67 @@ These follow the written rules, but could hurt a user. Each was tried.
 5. **Should a marker in indented code begin a step?** Showing `<!-- step: name -->` that way moves the blocks after it into a step `name`.
 6. **Which names may a step's folder have?** `Part 1: setup` fails the whole call. But `.git`, `What next?` (which Windows can't write), a name of 300 bytes, and both `é` and `É` (one folder on some disks) are accepted. The step `io/more` puts its files inside the folder of the earlier step `io`.
 7. **Should max_bytes limit the number of files?** A book of 81 KB, with 100 empty roots and 4,000 steps, gives 400,000 files with a limit of 0 bytes.
+
+## 2027-01-09, of d5a7bfa
+The code hasn't changed since the review above, so its two bugs are still there.
+
+### What was tried
+All of it went through callers that aren't committed.
+- Edits with a known answer that add or delete lines and whole functions: 40,000 in books with a step for each function, and 30,000 beside shared and indented chunks. Renames and pastes of thousands of lines around shared chunks all landed rightly.
+- 277 real Markdown files, none of which was refused, and about 50 odd headers, labels, fences and markers.
+- README.md's three programs, in a project that adds the package, on a guide with a byte order mark and CR LF. They work as shown.
+- Reversing and shuffling a file of 200,000 lines, carrying edits back to 200,000 steps, 50,000 documents or 50,000 roots, and prose with a line of 20 MB. The slowest took about two seconds, and nothing panicked.
+
+### Bugs
+
+**1. A function that's added right above a chunk lands inside it, if both begin with the same line. A later step can then lose it with no warning, and if the chunk is shared, the edit is wrongly refused.** That line may be a decorator, `/**` or a blank one.
+
+````markdown
+<!-- step: one -->
+```
+<<file: a.py>>=
+import x
+<<helper>>
+```
+```
+<<helper>>=
+@cache
+def old(): pass
+```
+<!-- step: two -->
+```
+<<helper>>:=
+def later(): pass
+```
+````
+
+The step `one` builds `"import x\n@cache\ndef old(): pass\n"`. Add two lines below the import, and carry `"import x\n@cache\ndef new(): pass\n@cache\ndef old(): pass\n"` back to `at_step("one")`.
+
+- **Right answer:** the two lines go after line 4, and `helper` is untouched, so the step `two` has `new` as well. README.md says that "a line that you add at the top of a chunk goes at the end of what comes before it". That's what happens if `new` has no decorator.
+- **What it did:** both lines went into `helper`, at its top. The step `two` then builds `"import x\ndef later(): pass\n"`, without `new`.
+
+The ticket let ties be settled in any fixed way, but this one also refuses edits that are valid:
+- Give the step `one` a second root, `b.py`, which is just `<<helper>>`. The same edit is refused with `copies_differ`, though both copies are there byte for byte, and aren't next to each other. It should be accepted. So should deleting `new` again, from the book that has it after line 4, which is refused in the same way.
+- Let the root `m.py` be `def main():`, `    read()` and `    <<rest>>`, and `rest` be a blank line and `write()`. Then `"def main():\n    read()\n\ndef save():\n\n    write()\n"` is refused with `missing_indent` at line 4. The two new lines should go after `    read()`, where they need no indentation.
+
+In books with a shared chunk, whose functions all begin with `/**` or all with a blank line, about one in five additions or deletions of one function was refused. Each had a right answer. None was refused where the functions' first lines differed.
+
+**2. Minor: a marker that's mentioned between backticks refuses the book, if a span of code from the line above ends on its line.** Wrapping a paragraph can do that. The input is:
+
+```text
+Run `make
+all`, then write `<!-- step: name -->`.
+```
+
+It should be accepted with no steps, as it is on one line, since NOTES.md allows a marker that's "mentioned at the start of a span in backticks". It fails with `malformed_step` at line 2. So does a mention after a span that shows a backtick. The reverse happens too: with the second line as ``all`<!-- step: two --> and `ls`.``, the marker is outside every span and should be refused, but it's ignored.
+
+### For the owner to decide
+These follow the written rules, but could hurt a user. Each was tried.
+1. **Should a replacement always win a tie?** Let the step `one` have `"void f() {\n  a();\n}\n"`, and `two` add `"void g() {\n  b();\n}\n"`. In the latest file, add `c();` inside `f`, and delete `g`. The `}` of `f` moves to `two`, so `one` no longer compiles. Each edit alone lands rightly. The earlier review's first bug relies on this same rule of NOTES.md, so try both when it's fixed.
+2. **Should lines that are added below a shared chunk's last line stay in it, if every copy has them?** Wrap its last line, `f(1, 2)`, onto two lines in each copy. The chunk gets `f(1,`, and each parent gets `2)`. A later step's addition to the chunk then comes between the two halves.
+3. **Should old and new lines pair off across blocks?** Let a root be `debug()` and `<<s>>`, and `s` be `old(1)`. Delete the first line and change the second to `old(2)`. That moves into the root, and `s` is left empty, so a later step that replaces `s` has both the old code and the new.
+4. **Should more kinds of misplaced header be refused?** An addition is dropped with no warning, and isn't listed as unused, if its header is:
+   - a label in a heading that's underlined with `---`, though the same heading with `##` is refused, and rule 8 makes no such exception
+   - in a comment such as `{# <<a>>+= #}`, though `/* <<a>>+= */` is refused
+   - on the fence's line, as in `py title="<<a>>+="`.
+5. **Should a fence after `*` or `-` interrupt a block?** A JSDoc comment that has the line `` * ```js`` makes its block "never closed", even if the block is only an illustration. So does a `diff` block that removes a fence. Markdown takes both for code, and the message doesn't say that a longer fence would help.
