@@ -1,0 +1,80 @@
+// Where two diffs are equally short, the borders between blocks decide where an edit lands.
+import tangle { Document, EditedFile }
+
+fn block(header: Str, code: Str) -> Text { "```\n{header}\n{code}```\n" }
+
+// The step two replaces the chunk s. If that's shared, the root n has a copy that isn't edited.
+fn book(root: Str, chunk: Str, is_shared: Bool = false) -> Text {
+  "<!-- step: one -->\n"
+    + block("<<file: m>>=", root)
+    + block("<<s>>=", chunk)
+    + (if is_shared { block("<<file: n>>=", "<<s>>\n") } else { "" })
+    + "<!-- step: two -->\n"
+    + block("<<s>>:=", "later\n")
+}
+
+// The first step defines the root m, and each later one adds to it.
+fn steps(blocks: [Str]) -> Text {
+  List
+    .filled_by(blocks.size, at => {
+      "<!-- step: {at} -->\n"
+        + block(if at == 0 { "<<file: m>>=" } else { "<<file: m>>+=" }, blocks[at])
+    })
+    .join("")
+}
+
+fn parse(text: Str) -> tangle.Book { tangle.parse([Document { name: "d.md", text }]) }
+
+fn carried(version: tangle.Version, text: Str) -> Text {
+  version.carry_back([EditedFile { path: "m", text }]).documents[0].text
+}
+
+fn edit_one(text: Str, edited: Str) -> Text { carried(parse(text).at_step("one"), edited) }
+fn edit_steps(blocks: [Str], edited: Str) -> Text { carried(parse(steps(blocks)).latest(), edited) }
+
+test "a function that's added above a chunk stays out of it, though both begin alike" {
+  is_shared = each(false, true)
+  (old_one, new_one) = ("@cache\ndef old(): pass\n", "@cache\ndef new(): pass\n")
+  result = edit_one(book("import x\n<<s>>\n", old_one, is_shared), "import x\n{new_one}{old_one}")
+  expect result == book("import x\n{new_one}<<s>>\n", old_one, is_shared)
+  expect parse(result).at_step("two").files()[0].text == "import x\n{new_one}later\n"
+}
+
+test "deleting that function again restores the document" {
+  is_shared = each(false, true)
+  chunk = "@cache\ndef old(): pass\n"
+  text = book("import x\n@cache\ndef new(): pass\n<<s>>\n", chunk, is_shared)
+  expect edit_one(text, "import x\n{chunk}") == book("import x\n<<s>>\n", chunk, is_shared)
+}
+
+test "a function that's added above an indented chunk doesn't need its indentation" {
+  text = book("def main():\n    read()\n    <<s>>\n", "\nwrite()\n")
+  expect edit_one(text, "def main():\n    read()\n\ndef save():\n\n    write()\n")
+    == book("def main():\n    read()\n\ndef save():\n    <<s>>\n", "\nwrite()\n")
+}
+
+test "a line between two that are replaced stays in its chunk, though it equals the first" {
+  is_shared = each(false, true)
+  text = book("move()\n<<s>>\nleft()\n", "move()\n", is_shared)
+  expect edit_one(text, "start()\nmove()\nright()\n")
+    == book("start()\n<<s>>\nright()\n", "move()\n", is_shared)
+}
+
+test "such a line stays in its step too" {
+  expect edit_steps(["move()\n", "move()\n", "left()\n"], "start()\nmove()\nright()\n")
+    == steps(["start()\n", "move()\n", "right()\n"])
+}
+
+test "a function keeps its closing brace when it grows and the next one is deleted" {
+  edited = "f() \{\n  a();\n  c();\n}\n"
+  expect edit_steps(["f() \{\n  a();\n}\n", "g() \{\n  b();\n}\n"], edited) == steps([edited, ""])
+}
+
+test "a function that's deleted takes its own decorator with it" {
+  expect edit_steps(["@test\na\n", "@test\nb\n"], "@test\nb\n") == steps(["", "@test\nb\n"])
+}
+
+test "a replacement wins over adding a line and deleting an equal neighbor" {
+  expect edit_steps(["x\n", "x\n"], "y\nx\n") == steps(["y\n", "x\n"])
+  expect edit_steps(["a\n", "x\nx\n"], "a2\nx2\nx\n") == steps(["a2\n", "x2\nx\n"])
+}
