@@ -1,9 +1,10 @@
-// Compares carrying back with a slow, plain model, on random edits to random books. A diff can
-// settle ties in any way, so the model takes that from the package, which tests it separately.
+// Compares carrying back with a slow, plain model, on random edits to random books. For short files
+// it tries each diff that the rule for ties allows. For the others it takes the package's diff.
 import random
 import tangle { Document, EditedFile, Place, RefusedEdit, Revision, Version }
-import ../editing/changes { NewLine, find_changes }
-import ./model { Block, Sample, lines_of, pick, random_sample }
+import ../editing/changes { Changes, NewLine, find_changes }
+import ./model { Block, Line, Sample, lines_of, pick, random_sample }
+import ./tie_model { allowed_changes }
 
 // One copy of a chunk in a file. A root's own copy has no reference.
 data Instance { name: Text, path: Text, indent: Text, reference: Place?, edits: List<Edit> = [] }
@@ -50,11 +51,23 @@ fn Model.expand(edit self, instance: Instance, outer: [Int]) {
   }
 }
 
-fn Model.place_file(edit self, file: EditedFile) {
-  built = @files[file.path]
-  for number, change in find_changes(file.path, text_of(built), file.text) {
+// Returns the number of lines above each of the file's borders.
+fn Model.borders(self, path: Str) -> List<Int> {
+  origins = @files[path].map(output => {
+    block = @blocks.find_where(each => each.lines.any(line => line.place == output.place))
+    (block, copy output.trail)
+  })
+
+  List.filled_by(origins.size + 1, at => at).filter(at => {
+    at == 0 or at == origins.size or origins[at - 1] != origins[at]
+  })
+}
+
+fn Model.place_file(edit self, path: Str, changes: Changes) {
+  built = @files[path]
+  for number, change in changes {
     if number == 0 {
-      root = @copies.find_where(each => each.path == file.path) else panic("it was expanded")
+      root = @copies.find_where(each => each.path == path) else panic("it was expanded")
       block = @blocks.last_where(each => each.name == @copies[root].name and each.operator != "+=")
         else panic("it's defined")
       @write(root, copy block.header, change.added)
@@ -104,12 +117,27 @@ fn Model.compare_copies(edit self) -> List<Edit> {
     earlier = @copies[..at].filter(each => each.name == instance.name)
     if earlier.is_empty() { edits.extend(instance.edits) }
     for other in earlier {
-      if other.edits == instance.edits { continue }
+      if @lines_after(other) == @lines_after(instance) { continue }
       @faults.push(:copies_differ(instance.name, other.path, instance.path))
     }
   }
 
   edits
+}
+
+// Returns the lines that a copy's edits leave its chunk with, and whether each is a reference.
+fn Model.lines_after(self, instance: Instance) -> List<(Text, Bool)> {
+  own = lines_of(@blocks, instance.name)
+  at_top = instance.edits.filter(change => not own.any(line => line.place == change.place))
+  var lines = at_top.filter_map(change => (copy try change.code, false))
+  for line in own {
+    here = instance.edits.filter(change => change.place == line.place)
+    is_kept = here.all(change => change.code is not none)
+    if is_kept { lines.push((line.indent + line.text, line.is_reference)) }
+    lines.append(here.filter_map(change => (copy try change.code, false)))
+  }
+
+  lines
 }
 
 // This only knows the lines that are in `typed`, and the fences that a Sample has.
@@ -191,7 +219,10 @@ fn check_edits(edit rng: random.Rng, sample: Sample, step: Int) -> Outcome {
   expect version.carry_back(unedited, :leave_out) == Revision { documents: [], step: none }
 
   edited = random_edits(edit rng, model)
-  for file in edited { model.place_file(file) }
+  for file in edited {
+    model.place_file(file.path, find_changes(file.path, text_of(model.files[file.path]), file.text))
+  }
+
   edits = model.compare_copies()
   result = version.carry_back(edited, :leave_out) catch RefusedEdit(refusal) {
     expect model.faults.has(refusal)
@@ -234,6 +265,77 @@ test "random edits to every version of a random book land as the model says" {
 
   // The edits have to be varied for this test to mean much.
   for outcome in Outcome.all { expect outcomes.count(each => each == outcome) >= 50 }
+}
+
+const few_lines: List<Text> = ["x", "x", "y", "z"]
+
+// The root f and the chunk a may have several blocks, and the chunks a and b may be shared.
+fn repetitive_sample(edit rng: random.Rng) -> Sample {
+  names: List<Text> = ["file: f", "a", "b", "undefined"]
+  var blocks = List<Block>(), texts = List<Text>()
+  for number, name in names[..3] {
+    for count in 0..=rng.below(3 - number) {
+      operator = if count == 0 { "=" } else { "+=" }
+      texts.extend(["```c", "<<{name}>>{operator}"])
+      header = Place { document: "a.md", line: texts.size }
+      var lines = List<Line>()
+      for _ in 0..rng.below(4) {
+        is_reference = rng.below(3) == 0
+        text = pick(edit rng, if is_reference { names[number + 1..] } else { few_lines[..] })
+        texts.push(if is_reference { "<<{text}>>" } else { text })
+        lines.push(Line {
+          indent: "",
+          text,
+          is_reference,
+          place: Place { ..header, line: texts.size },
+        })
+      }
+
+      texts.push("```")
+      blocks.push(Block { name, operator, step: 0, header, lines })
+    }
+  }
+
+  Sample { documents: [Document { name: "a.md", text: texts.join("\n") + "\n" }], blocks }
+}
+
+// Returns the document's text once f has these changes, or none if they're refused.
+fn outcome_of(sample: Sample, changes: Changes) -> Text? {
+  var model = model_of(sample.blocks)
+  model.place_file("f", changes)
+  edits = model.compare_copies()
+  if model.faults.is_empty() {
+    revised(sample.documents[0], model.blocks, edits).text
+  } else {
+    none
+  }
+}
+
+test "among many equal lines, edits land by the rule for ties" {
+  set_time_limit(120s)
+  var accepted = 0, refused = 0
+  for seed in 0..3000 {
+    var rng = random.new(u64(seed))
+    sample = repetitive_sample(edit rng)
+    model = model_of(sample.blocks)
+    before = model.files["f"].map(output => output.text)
+    if before.size > 7 { continue }
+
+    after = List.filled_by(rng.below(8), _ => pick(edit rng, few_lines))
+    edited = EditedFile { path: "f", text: after.map(line => "{line}\n").join("") }
+    outcome: Text? = {
+      revision = tangle.parse(sample.documents).latest().carry_back([edited], :leave_out)
+      some(copy (revision.documents.first() else sample.documents[0]).text)
+    } catch RefusedEdit(_) {
+      none
+    }
+
+    allowed = allowed_changes(before, after, model.borders("f"))
+    expect allowed.map(changes => outcome_of(sample, changes)).has(outcome)
+    if outcome is none { refused += 1 } else { accepted += 1 }
+  }
+
+  expect accepted >= 2000 and refused >= 50
 }
 
 test "any text that's handed in is built again, or refused for a CR" (lines: List<Text>) {

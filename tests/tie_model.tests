@@ -1,0 +1,64 @@
+// The rule for ties, as README.md words it. This tries every diff, so the files have to be short.
+import ../editing/changes { Change, Changes, NewLine }
+
+// The old lines old_start..old_end give way to the new ones new_start..new_end. Either may be none.
+data Gap { old_start: Int, old_end: Int, new_start: Int, new_end: Int }
+
+fn Gap.old_size(self) -> Int { @old_end - @old_start }
+fn Gap.new_size(self) -> Int { @new_end - @new_start }
+
+// Returns every diff of the lines from these positions on, as the gaps around its kept lines.
+fn all_diffs(before: [Text], after: [Text], old_start: Int, new_start: Int) -> List<List<Gap>> {
+  var diffs: List<List<Gap>> = [
+    [Gap { old_start, old_end: before.size, new_start, new_end: after.size }],
+  ]
+  for old_end in old_start..before.size {
+    for new_end in new_start..after.size {
+      if before[old_end] != after[new_end] { continue }
+      for rest in all_diffs(before, after, old_end + 1, new_end + 1) {
+        diffs.push([Gap { old_start, old_end, new_start, new_end }] + rest)
+      }
+    }
+  }
+
+  diffs
+}
+
+// A lower rank is better. A border is given by the number of old lines above it.
+fn rank(gaps: [Gap], borders: [Int]) -> (Int, Int, Int, Int) {
+  uneven = gaps.filter(gap => gap.old_size() != gap.new_size())
+  (
+    gaps.sum(gap => gap.old_size() + gap.new_size()),
+    borders.count(border => uneven.any(gap => gap.old_start < border < gap.old_end)),
+    -gaps.sum(gap => min(gap.old_size(), gap.new_size())),
+    gaps
+      .filter(gap => not borders.has(gap.old_end))
+      .sum(gap => max(gap.new_size() - gap.old_size(), 0)),
+  )
+}
+
+fn changes_of(gaps: [Gap], after: [Text]) -> Changes {
+  var changes = Changes()
+  for gap in gaps {
+    var lines = List.filled_by(gap.new_size(), offset => {
+      NewLine { number: gap.new_start + offset + 1, text: after[gap.new_start + offset] }
+    })
+
+    for number in gap.old_start + 1..=gap.old_end {
+      changes[number] = Change {
+        fate: if lines.is_empty() { :deleted } else { :replaced(lines.remove(0)) },
+      }
+    }
+
+    if not lines.is_empty() { changes.get_or_insert(gap.old_end, Change {}).added = lines }
+  }
+
+  changes
+}
+
+// Returns the changes of each diff that the rule allows.
+pub fn allowed_changes(before: [Text], after: [Text], borders: [Int]) -> List<Changes> {
+  diffs = all_diffs(before, after, 0, 0)
+  best = diffs.map(gaps => rank(gaps, borders)).min() else panic("there's always a diff")
+  diffs.filter(gaps => rank(gaps, borders) == best).map(gaps => changes_of(gaps, after))
+}
