@@ -13,7 +13,7 @@
 7. A document can't name a file outside the folder that I write to, by a root's path or by a step's name.
 8. A fenced block that I labeled as a chunk is never dropped silently, unless it's in a block quote or is a `markdown` example.
 9. No two files of an accepted book clash, in one version or across the steps' folders.
-10. When my edits are carried back, the book with the returned documents is accepted, and that version builds exactly the files that I handed in, apart from line endings and the spacing of blank lines. Its other files are as before.
+10. When my edits are carried back, they land by README.md's rule for ties. The book with the returned documents is accepted, and that version builds exactly the files that I handed in, apart from line endings and the spacing of blank lines. Its other files are as before.
 11. Unedited files change nothing, and an edit touches only lines of code in that version's blocks, and their fences' length.
 12. The steps' folders have every file of every step, in order, each with the same text and source map as when I build its step alone. Their text together is within my limit on bytes.
 13. If a step can't be given, I get no folders. I'm told the earliest such step, with all the detail that building it alone would give.
@@ -49,9 +49,11 @@
 - A circle refuses each version that has it, even if no file uses it, and no other version. If there are several circles, one is named.
 - An undefined reference in an unused chunk is listed, but doesn't stop a build.
 - Files and unused chunks are listed in the order of their first blocks. Undefined references are listed chunk by chunk, in that order.
-- Where two diffs of an edited file are equally short, one that replaces a line is preferred to one that adds a line and deletes an equal neighbor. With over 500 changed lines, the diff may not be the shortest.
+- Where the rule for ties leaves a choice, reading from the top, a line is kept if it can be. So the change comes as late as it can.
+- The rule for ties is followed exactly for up to 1,000 lines that are added or removed, where replacing a line counts as both, and up to about 10,000 tied ones. Past that, the whole file's diff may ignore borders.
+- A reference that puts nothing out makes no border.
 - Two copies of a chunk have the same edits if they leave it with the same lines. The first copy's are written. If they differ, the chunk that's named is the one whose own blocks would change, and its two files are in the order of `files`, or are the same file.
-- The diff knows nothing of chunks. So where copies are next to each other, it may match one's lines with the other's, and the same edits in both are then refused as different.
+- The diff knows where the borders are, but not which lines are copies of one chunk. So where copies are next to each other, it may match one's lines with the other's, and the same edits in both are then refused as different.
 - A chunk's copies are counted in the built files, so one that a shared chunk inserts is shared too, and a reference in an unused chunk doesn't count.
 - A root that another chunk inserts is shared, since its own file is a second copy.
 - An edit to a block that comes before every marker returns the first step. No step is returned only if nothing changed, or the book has no steps.

@@ -23,6 +23,7 @@ import ./assembly/meaning {
   has_circle, has_short_names, is_circle, is_defined, is_root, is_undefined,
 }
 import ./assembly/outline { Outline }
+import ./editing/borders { BorderFinder }
 import ./editing/changes { Changes, comparable_lines, find_changes }
 import ./editing/placing { place_changes }
 import ./editing/refusal
@@ -323,10 +324,11 @@ pub fn Version.carry_back(
   }
 
   built = @files(if_undefined, max_bytes)
-  edits = place_changes(@outline, changes_in(built, edited))
 
   // A version doesn't keep the book's blocks, which would cost every build their memory.
   history = read_history(@documents.value) catch _ { panic("these documents were accepted") }
+  edits = place_changes(@outline, changes_in(built, edited, BorderFinder(history.pieces)))
+
   var edited_pieces = Map<Text, List<Piece>>(), step: Text? = none
   for at, piece in history.pieces {
     if not is_edited(piece, edits) { continue }
@@ -370,7 +372,8 @@ fn Version.builds_edits(self, revised: [Document], built: [File], edited: [Edite
   true
 }
 
-fn changes_in(built: [File], edited: [EditedFile]) -> Map<Text, Changes> fails RefusedEdit {
+fn changes_in(built: [File], edited: [EditedFile], finder: BorderFinder) -> Map<Text, Changes>
+    fails RefusedEdit {
   claim if succeeds { have_paths_of(edited, built) }
 
   var positions = Map<Text, Size>()
@@ -380,7 +383,8 @@ fn changes_in(built: [File], edited: [EditedFile]) -> Map<Text, Changes> fails R
   for file in edited {
     at = positions.get(file.path) else fail :unknown_path(file.path)
     if changes.has(file.path) { fail :repeated_path(file.path) }
-    changes[file.path] = find_changes(file.path, built[at].text, file.text)
+    borders = finder.borders(built[at].sources)
+    changes[file.path] = find_changes(file.path, built[at].text, borders, file.text)
   }
 
   changes

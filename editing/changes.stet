@@ -2,6 +2,7 @@
 import diff
 import ../syntax/notation { indent_of }
 import ./refusal { RefusedEdit }
+import ./ties { Run, best_runs }
 
 // A line of the edited text. The first is line 1.
 pub data NewLine { number: Int, text: Text }
@@ -14,16 +15,15 @@ pub data Change { fate: Fate = :kept, added: List<NewLine> = [] }
 // The key is a built line's number, or 0 for the top of the file.
 pub type Changes = Map<Int, Change>
 
-// Some built lines, and the edited ones that took their place. Positions count from 0.
-type Run { old_start: Int, old_size: Int = 0, new_start: Int, new_size: Int = 0 }
-
-pub fn find_changes(path: Str, built: Str, edited: Str) -> Changes fails RefusedEdit {
+// borders[n] says whether there's one below the first n built lines.
+pub fn find_changes(path: Str, built: Str, borders: [Bool], edited: Str) -> Changes
+    fails RefusedEdit {
   before = comparable_lines(built)
   after = comparable_lines(edited)
   if after.find_where(line => line.has('\r')) is some(at) { fail :lone_cr(path, at + 1) }
 
   var changes = Changes()
-  for run in find_runs(before, after) {
+  for run in best_runs(before, after, borders) else approximate_runs(before, after) {
     for offset in 0..max(run.old_size, run.new_size) {
       old_at = run.old_start + offset
       if offset >= run.new_size {
@@ -54,7 +54,8 @@ pub fn comparable_lines(text: Str) -> List<Str> {
 
 pub fn is_spaces_and_tabs(text: Str) -> Bool { indent_of(text).size == text.size }
 
-fn find_runs(before: [Str], after: [Str]) -> List<Run> {
+// This takes little time for any number of changes, but knows nothing of borders.
+fn approximate_runs(before: [Str], after: [Str]) -> List<Run> {
   var runs = List<Run>(), run = Run { old_start: 0, new_start: 0 }
   for item in diff.items(before, after) {
     match item {

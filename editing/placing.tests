@@ -1,14 +1,17 @@
 import ../assembly/linking { Linker }
 import ../assembly/samples { pieces_of }
+import ./borders { BorderFinder }
 import ./changes { find_changes }
 
 // In the answer, 3- removes the document's line 3, and 3+x writes x below it.
 fn placed(blocks: [Str], files: [(Str, Str)]) -> List<Text> {
-  outline = Outline(pieces_of(blocks))
+  pieces = pieces_of(blocks)
+  outline = Outline(pieces)
   var changes = Map<Text, Changes>()
   for (path, text) in files {
     built = Linker(outline).expand("file: {path}", 10_000) else panic("the samples are small")
-    changes[path] = find_changes(path, built.text, text)
+    changes[path] =
+      find_changes(path, built.text, BorderFinder(pieces).borders(built.sources), text)
   }
 
   edits = place_changes(outline, changes).entry_list().sorted_by(entry => entry.key.line)

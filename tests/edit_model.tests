@@ -51,14 +51,14 @@ fn Model.expand(edit self, instance: Instance, outer: [Int]) {
   }
 }
 
-// Returns the number of lines above each of the file's borders.
-fn Model.borders(self, path: Str) -> List<Int> {
+// The item at n says whether there's a border below the file's first n lines.
+fn Model.borders(self, path: Str) -> List<Bool> {
   origins = @files[path].map(output => {
     block = @blocks.find_where(each => each.lines.any(line => line.place == output.place))
     (block, copy output.trail)
   })
 
-  List.filled_by(origins.size + 1, at => at).filter(at => {
+  List.filled_by(origins.size + 1, at => {
     at == 0 or at == origins.size or origins[at - 1] != origins[at]
   })
 }
@@ -220,7 +220,8 @@ fn check_edits(edit rng: random.Rng, sample: Sample, step: Int) -> Outcome {
 
   edited = random_edits(edit rng, model)
   for file in edited {
-    model.place_file(file.path, find_changes(file.path, text_of(model.files[file.path]), file.text))
+    built = text_of(model.files[file.path])
+    model.place_file(file.path, find_changes(file.path, built, model.borders(file.path), file.text))
   }
 
   edits = model.compare_copies()

@@ -1,5 +1,6 @@
 // The rule for ties, as README.md words it. This tries every diff, so the files have to be short.
-import ../editing/changes { Change, Changes, NewLine }
+import random
+import ../editing/changes { Change, Changes, NewLine, find_changes }
 
 // The old lines old_start..old_end give way to the new ones new_start..new_end. Either may be none.
 data Gap { old_start: Int, old_end: Int, new_start: Int, new_end: Int }
@@ -24,15 +25,17 @@ fn all_diffs(before: [Text], after: [Text], old_start: Int, new_start: Int) -> L
   diffs
 }
 
-// A lower rank is better. A border is given by the number of old lines above it.
-fn rank(gaps: [Gap], borders: [Int]) -> (Int, Int, Int, Int) {
+// A lower rank is better. borders[n] says whether there's one below the first n old lines.
+fn rank(gaps: [Gap], borders: [Bool]) -> (Int, Int, Int, Int) {
   uneven = gaps.filter(gap => gap.old_size() != gap.new_size())
   (
     gaps.sum(gap => gap.old_size() + gap.new_size()),
-    borders.count(border => uneven.any(gap => gap.old_start < border < gap.old_end)),
+    List.filled_by(borders.size, at => at).count(at => {
+      borders[at] and uneven.any(gap => gap.old_start < at < gap.old_end)
+    }),
     -gaps.sum(gap => min(gap.old_size(), gap.new_size())),
     gaps
-      .filter(gap => not borders.has(gap.old_end))
+      .filter(gap => not borders[gap.old_end])
       .sum(gap => max(gap.new_size() - gap.old_size(), 0)),
   )
 }
@@ -57,8 +60,24 @@ fn changes_of(gaps: [Gap], after: [Text]) -> Changes {
 }
 
 // Returns the changes of each diff that the rule allows.
-pub fn allowed_changes(before: [Text], after: [Text], borders: [Int]) -> List<Changes> {
+pub fn allowed_changes(before: [Text], after: [Text], borders: [Bool]) -> List<Changes> {
   diffs = all_diffs(before, after, 0, 0)
   best = diffs.map(gaps => rank(gaps, borders)).min() else panic("there's always a diff")
   diffs.filter(gaps => rank(gaps, borders) == best).map(gaps => changes_of(gaps, after))
+}
+
+fn text_of(lines: [Text]) -> Text { lines.map(line => "{line}\n").join("") }
+
+test "the diff is one that the rule allows, wherever the borders are" {
+  set_time_limit(120s)
+  for seed in 0..5000 {
+    var rng = random.new(u64(seed))
+    kinds = 2 + rng.below(4)
+    before = List.filled_by(rng.below(9), _ => "{rng.below(kinds)}")
+    after = List.filled_by(rng.below(9), _ => "{rng.below(kinds)}")
+    borders =
+      List.filled_by(before.size + 1, at => at == 0 or at == before.size or rng.below(2) == 0)
+    expect allowed_changes(before, after, borders)
+      .has(find_changes("f", text_of(before), borders, text_of(after)))
+  }
 }
