@@ -49,7 +49,7 @@
 - A circle refuses each version that has it, even if no file uses it, and no other version. If there are several circles, one is named.
 - An undefined reference in an unused chunk is listed, but doesn't stop a build.
 - Files and unused chunks are listed in the order of their first blocks. Undefined references are listed chunk by chunk, in that order.
-- Where the rule for ties leaves a choice, reading from the top, a line is kept if it can be. So the change comes as late as it can.
+- Where the rule for ties leaves a choice, earlier lines are kept, and the change comes later.
 - The rule for ties is followed exactly for up to 1,000 lines that are added or removed, where replacing a line counts as both, and up to about 10,000 tied ones. Past that, the whole file's diff may ignore borders.
 - A reference that puts nothing out makes no border.
 - Two copies of a chunk have the same edits if they leave it with the same lines. The first copy's are written. If they differ, the chunk that's named is the one whose own blocks would change, and its two files are in the order of `files`, or are the same file.

@@ -44,6 +44,10 @@ fn doubling(name: Str, times: Int, last: Str) -> Text {
     + block("<<{name}{times}>>=", last)
 }
 
+fn mostly_equal(number: Int, period: Int) -> Str {
+  if number % period == 0 { "y" } else { "x" }
+}
+
 fn verify_edits() {
   verify("100 scattered edits to 100,000 lines", () => {
     before = book_of(100_000, n => "total += {n % 997}")
@@ -52,8 +56,31 @@ fn verify_edits() {
   })
 
   verify("100 scattered edits to 100,000 equal lines", () => {
-    edited = repeated(100_000, n => if n % 1000 == 5 { "  fixed\n" } else { "  x\n" })
+    after = book_of(100_000, n => if n % 1000 == 5 { "fixed" } else { "x" })
+    carry_back(book_of(100_000, _ => "x"), build(after)[0].text) == after
+  })
+
+  for period in [2, 7, 50, 100_000] {
+    verify("100 mixed edits to 100,000 lines, all equal but 1 in {period}", () => {
+      edited = repeated(100_000, n => match n % 3000 {
+        5 => "  fixed\n"
+        1005 => "  x\n  new\n  x\n"
+        2005 => ""
+        else => "  {mostly_equal(n, period)}\n"
+      })
+
+      build(carry_back(book_of(100_000, n => mostly_equal(n, period)), edited))[0].text == edited
+    })
+  }
+
+  verify("500 edits to 100,000 equal lines, which are too many ties to search", () => {
+    edited = repeated(100_000, n => if n % 200 == 5 { "  fixed\n" } else { "  x\n" })
     build(carry_back(book_of(100_000, _ => "x"), edited))[0].text == edited
+  })
+
+  verify("500 edits to 10,000 equal lines, which aren't", () => {
+    after = book_of(10_000, n => if n % 20 == 5 { "fixed" } else { "x" })
+    carry_back(book_of(10_000, _ => "x"), build(after)[0].text) == after
   })
 
   for count in [5000, 100_000] {

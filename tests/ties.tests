@@ -78,3 +78,10 @@ test "a replacement wins over adding a line and deleting an equal neighbor" {
   expect edit_steps(["x\n", "x\n"], "y\nx\n") == steps(["y\n", "x\n"])
   expect edit_steps(["a\n", "x\nx\n"], "a2\nx2\nx\n") == steps(["a2\n", "x2\nx\n"])
 }
+
+test "the rule still holds with 500 changed lines in the file" {
+  rows = List.filled_by(498, n => "row {n}\n").join("")
+  fixed = rows.replace("row", "fixed")
+  expect edit_steps(["@test\na\n", "@test\nb\n", "-\n", rows], "@test\nb\n-\n{fixed}")
+    == steps(["", "@test\nb\n", "-\n", fixed])
+}
