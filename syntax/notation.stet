@@ -89,6 +89,12 @@ pub fn is_header_in_backticks(line: Str) -> Bool {
     and parse_header(header) is not none
 }
 
+// Whether the line is only - or only =, which makes the line above it a heading.
+pub fn is_underline(line: Str) -> Bool {
+  marks = trimmed(line)
+  marks.get(0) is some('-' | '=') and marks.bytes.all(mark => mark == marks[0])
+}
+
 // Returns the part of a line that may be a header, between the parts before and after it.
 fn cut_around_header(line: Str) -> (Str, Str, Str)? {
   start = try line.bytes.find_bytes("<<")

@@ -3,7 +3,7 @@ import ./document { Document, InvalidDocument, Place, Reason }
 import ./fence { Fence, parse_fence }
 import ./marker { parse_marker, resembles_marker, resembles_marker_at }
 import ./notation {
-  Content, Operator, ends_with_header, is_header_in_backticks, lacks_operator, parse_content,
+  Content, Operator, ends_with_header, is_header_in_backticks, is_underline, lacks_operator, parse_content,
   parse_header, resembles_header, without_markup,
 }
 import ./roots { is_safe_path, path_in }
@@ -306,7 +306,8 @@ spec fn has_labeled_blocks(entries: [Entry], lines: [Str], count: Int) -> Bool {
   }
 }
 
-// Whether the line is a fence, not for Markdown, with only blank lines between it and a label.
+// Whether the line is a fence, not for Markdown, with only blank lines between it and a label or
+// that label's underline.
 spec fn is_labeled(lines: [Str], opening: Int) -> Bool {
   0 <= opening < lines.size
     and parse_fence(lines[opening]) is some(fence)
@@ -316,7 +317,9 @@ spec fn is_labeled(lines: [Str], opening: Int) -> Bool {
       not lines[at].is_blank()
         and is_header_in_backticks(lines[at])
         and parse_marker(lines[at]) is none
-        and every between in at + 1..opening { lines[between].is_blank() }
+        and every between in at + 1..opening {
+          lines[between].is_blank() or (between == at + 1 and is_underline(lines[between]))
+        }
     }
 }
 

@@ -44,3 +44,72 @@ test "a header in a fence's title is refused if the block has none of its own" {
   expect build("```py title=\"<<s>>\"\ny\n```\n") == unchanged
   expect build("```markdown title=\"<<s>>+=\"\ny\n```\n") == unchanged
 }
+
+const headers: List<Text> = [
+  "<<s>>+=",
+  "<< s >> :=",
+  "<<List<Int>>>=",
+  "<<don't say \"a = b\">>=",
+  "<<file: a#b>>=",
+]
+
+// Blocks without a usable header, as a language and code, and one that has its own.
+const blocks: List<(Text, Text)> = [
+  ("py", "y\n"),
+  ("", ""),
+  ("md", "y\n"),
+  ("py", "<<s>>+\ny\n"),
+  ("py", "y\n<<s>>+=\n"),
+  ("py", "<<s>>+=\ny\n"),
+]
+
+// Returns what's built or why it's refused, counting lines as if there were `extra` fewer above the
+// block.
+fn outcome(rest: Str, extra: Int = 0) -> Text {
+  (line, reason) = refusal(rest) else return build(rest)
+  "{if line > 17 { line - extra } else { line }}: {reason}"
+}
+
+test "a label means the same with any underline as with none" {
+  set_time_limit(120s)
+  label = "{each("", "- ", "See ")}`{each(headers)}`"
+  underline = each("-", "=", "------", "  ==\t", "--\u{a0}")
+  (language, code) = each(blocks)
+  below = "{each("", "\n \n")}```{language}\n{code}```\n"
+  expect outcome("{label}\n{underline}\n{below}", 1) == outcome("{label}\n{below}")
+}
+
+test "a label above any other line is prose" {
+  between = each("-=-", "- - -", "***", "___", "--- x", "---\n---", "===\nRun this:")
+  expect build("`<<s>>+=`\n{between}\n```\ny\n```\n") == unchanged
+}
+
+test "a header means the same in any comment as in C's" {
+  set_time_limit(120s)
+  (opening, closing) =
+    each(("\{#", "#}"), ("\{#-", "-#}"), ("\{##", "##}"), ("<!-- \{#", "#} -->"), ("(*", "*)"))
+  inside = each("H", " H ", " see H ", " H and more ", " <<s>> ").replace("H", each(headers))
+  before = "```{each("", "md")}\n{each("", "\n  ", "x\n")}"
+  expect outcome("{before}{opening}{inside}{closing}\ny\n```\n")
+    == outcome("{before}/*{inside}*/\ny\n```\n")
+}
+
+test "a # after a header is code outside such a comment" {
+  expect build("```\n{each("# <<s>>+= #", "x <<s>>+= #}")}\ny\n```\n") == unchanged
+}
+
+test "a header in quotes on a fence means the same as a label above it" {
+  set_time_limit(120s)
+  header = each(headers)
+  quote = each("\"", "'")
+  attributes = each("title=Q", "\{a=\"<<b>>\" title=Q c='d'}", "it's Q", "Q 1")
+    .replace("Q", quote + each("H", " H ").replace("H", header) + quote)
+  (language, code) = each(blocks)
+  expect outcome("```{language} {attributes}\n{code}```\n")
+    == outcome("`{header}`\n```{language}\n{code}```\n", 1)
+}
+
+test "other text in quotes on a fence means nothing" {
+  title = each("\"s\"", "\"<<s>>\" a=\"b\"", "\"<<s>>+='", "\"on <<s>>+= and more\"", "'<<<s>>='")
+  expect build("```py title={title}\ny\n```\n") == unchanged
+}
