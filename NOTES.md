@@ -40,6 +40,9 @@
 - A header that's later in a `markdown` block, or in a comment there, is an example.
 - A header in the prose is refused if its line has nothing else but markup, as in `### <<a>>+=` or `<!-- <<a>>= -->`. One that's in a sentence or has code after it is only a mention, and so is one between backticks unless it labels a block.
 - A label's backticks may be runs of any length, and hold nothing but the header and spacing. A step's marker is never a label. A labeled block is refused even if it's empty, but one that's never closed, or has a mistyped or late header, is refused for that instead. `md` counts as `markdown`.
+- An underline may have spacing at its ends, and only one is passed over.
+- The quotes on a fence have to be a matching pair, and hold nothing but the header and spacing, so `title="about <<a>>+= here"` is only a mention. If the block has a label too, it's refused at the label.
+- A `{# #}` comment only counts on a block's first line, and not on its fence.
 - A label above quoted or indented code stays prose, as that code does, so neither is refused.
 - A step's marker needs one line to itself. One that shares its line, even with a fence, takes several or is mistyped is refused, unless it's mentioned at the start of a span in backticks. In a fenced block, it's only code.
 - A comment is a mistyped marker if it begins with the word `step`, or is one slip away from `step:`. So `<!-- stop: here -->` and `<!-- step through this -->` are refused. `<!-- steps to take -->` is prose, and so is a comment that has `step:` after other words.

@@ -5,6 +5,7 @@ import ./roots { path_in }
 pub const blanks = ascii_set(" \t")
 const content_starts = ascii_set("<@")
 const comment_ends = ascii_set("*/->)} \t")
+const template_comment_ends = ascii_set_where(byte => byte == '#' or comment_ends.has(byte))
 
 pub table Operator | symbol: Str {
   define           | "="
@@ -69,6 +70,28 @@ fn is_bit_string(text: Str) -> Bool {
 pub fn ends_with_header(line: Str) -> Bool {
   line.bytes.find_bytes("<<") is some(start)
     and parse_header(line[start..].trim_end_chars(comment_ends)) is not none
+}
+
+// Whether the line ends with a header in a template's comment, as in {# <<a>>= #}
+pub fn ends_with_template_header(line: Str) -> Bool {
+  line.bytes.find_bytes("<<") is some(start)
+    and line[..start].contains("\{#")
+    and parse_header(line[start..].trim_end_chars(template_comment_ends)) is not none
+}
+
+// Whether the line has only a header between a pair of quotes, as in title="<<a>>=". The name may
+// have quotes too, so this works outward from the brackets.
+pub fn has_header_in_quotes(line: Str) -> Bool {
+  parts = line.split_text("<<")
+  for at in 1..parts.size {
+    (name, some(after_name)) = parts[at].cut_text(">>") else continue
+    (operator, some(after)) = after_name.cut('=') else continue
+    quote = trimmed(parts[at - 1]).last_bytes(1)
+    is_quoted = quote is "\"" | "'" and trimmed(after).starts_with(quote)
+    if is_quoted and parse_header("<<{name}>>{operator}=") is not none { return true }
+  }
+
+  false
 }
 
 // Returns the part of a line of prose that may be a header, if all the rest is markup, as in

@@ -3,8 +3,9 @@ import ./document { Document, InvalidDocument, Place, Reason }
 import ./fence { Fence, parse_fence }
 import ./marker { parse_marker, resembles_marker, resembles_marker_at }
 import ./notation {
-  Content, Operator, ends_with_header, is_header_in_backticks, is_underline, lacks_operator, parse_content,
-  parse_header, resembles_header, without_markup,
+  Content, Operator, ends_with_header, ends_with_template_header, has_header_in_quotes,
+  is_header_in_backticks, is_underline, lacks_operator, parse_content, parse_header,
+  resembles_header, without_markup,
 }
 import ./roots { is_safe_path, path_in }
 
@@ -29,7 +30,8 @@ pub fn read_entries(document: Document) -> List<Entry> fails InvalidDocument {
     opening_before(lines, lines.size) is none and is_uninterrupted(lines, lines.size)
   }
 
-  // A block that has a label is a piece, unless it's an example.
+  // A block that has a label, or a header in quotes on its fence, is a piece, unless it's an
+  // example.
   claim if succeeds { has_labeled_blocks(result, lines, lines.size) }
 
   // Each entry says what the document does at its place, and they're in the document's order.
@@ -179,6 +181,7 @@ fn Reader.check_illustration(self, fence: Fence, first: Int, end: Int) {
 
   claim if succeeds and not is_markdown {
     not ends_with_header(@lines[first])
+      and not ends_with_template_header(@lines[first])
       and every at in first..end { parse_header(@lines[at]) is none }
   }
 
@@ -190,7 +193,10 @@ fn Reader.check_illustration(self, fence: Fence, first: Int, end: Int) {
 
   if fence.is_example() { return }
 
-  if ends_with_header(line) { fail @invalid(first, :malformed_header) }
+  if ends_with_header(line) or ends_with_template_header(line) {
+    fail @invalid(first, :malformed_header)
+  }
+
   for at in first..end { @refuse_header(at, @lines[at]) }
 }
 
@@ -199,14 +205,25 @@ fn Reader.refuse_header(self, at: Int, text: Str) {
   if parse_header(text) is not none { fail @invalid(at, :misplaced_header) }
 }
 
-// A label above a block with no header was meant as its header. Ignoring it would lose the code.
+// If a block has no header, then a label above it was meant as one, and so was one in quotes on its
+// fence. Ignoring either would lose the code.
 fn Reader.refuse_label(self, fence: Fence, opening: Size) {
   if fence.is_example() { return }
-  at = @lines[..opening].find_last_where(line => not line.is_blank()) else return
-  if is_header_in_backticks(@lines[at]) and parse_marker(@lines[at]) is none {
-    fail @invalid(at, :misplaced_header)
+  if @label_above(opening) is some(at) { fail @invalid(at, :misplaced_header) }
+  if has_header_in_quotes(@lines[opening]) { fail @invalid(opening, :misplaced_header) }
+}
+
+fn Reader.label_above(self, opening: Size) -> Int? {
+  last = try @lines[..opening].find_last_where(line => not line.is_blank())
+  if is_label(@lines[last]) { return last }
+  if last > 0 and is_underline(@lines[last]) and is_label(@lines[last - 1]) {
+    last - 1
+  } else {
+    none
   }
 }
+
+fn is_label(line: Str) -> Bool { is_header_in_backticks(line) and parse_marker(line) is none }
 
 fn Reader.place(self, at: Int) -> Place { Place { document: @name, line: at + 1 } }
 
@@ -290,7 +307,7 @@ spec fn is_meant_as_header(lines: [Str], fence: Fence, start: Int, end: Int, at:
     is_header
       or resembles_header(lines[at])
       or (lacks_operator(lines[at]) and has_code)
-      or (ends_with_header(lines[at]) and not is_markdown)
+      or ((ends_with_header(lines[at]) or ends_with_template_header(lines[at])) and not is_markdown)
   } else {
     is_header and not is_markdown
   }
@@ -306,21 +323,25 @@ spec fn has_labeled_blocks(entries: [Entry], lines: [Str], count: Int) -> Bool {
   }
 }
 
-// Whether the line is a fence, not for Markdown, with only blank lines between it and a label or
-// that label's underline.
+// Whether the line is a fence, not for Markdown, that has a header in quotes or is below a label.
 spec fn is_labeled(lines: [Str], opening: Int) -> Bool {
   0 <= opening < lines.size
     and parse_fence(lines[opening]) is some(fence)
     and fence.language != "markdown"
     and fence.language != "md"
-    and any at in 0..opening {
-      not lines[at].is_blank()
-        and is_header_in_backticks(lines[at])
-        and parse_marker(lines[at]) is none
-        and every between in at + 1..opening {
-          lines[between].is_blank() or (between == at + 1 and is_underline(lines[between]))
-        }
-    }
+    and (has_header_in_quotes(lines[opening]) or is_below_label(lines, opening))
+}
+
+// Only blank lines and the label's underline may come between them.
+spec fn is_below_label(lines: [Str], opening: Int) -> Bool {
+  opening <= lines.size and any at in 0..opening {
+    not lines[at].is_blank()
+      and is_header_in_backticks(lines[at])
+      and parse_marker(lines[at]) is none
+      and every between in at + 1..opening {
+        lines[between].is_blank() or (between == at + 1 and is_underline(lines[between]))
+      }
+  }
 }
 
 // No block runs on past the start of another.
