@@ -98,12 +98,12 @@ fn margin_of(line: Str) -> Text {
   margin
 }
 
-fn is_list_marker(word: Str) -> Bool {
+pub fn is_list_marker(word: Str) -> Bool {
   number = word.strip_suffix(".") else word.strip_suffix(")")
   if number is some(digits) { digits.to_u64() is not none } else { word is "-" | "*" | "+" }
 }
 
-fn width_of(indent: Str) -> Int {
+pub fn width_of(indent: Str) -> Int {
   claim result == columns_in(indent.bytes)
 
   var width = 0
