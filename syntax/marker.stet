@@ -2,6 +2,7 @@
 import unicode
 import ./fence { parse_fence }
 import ./notation { single_spaced }
+import ./spans { Mentions, find_mentions }
 
 const keyword = "step:"
 
@@ -17,46 +18,47 @@ fn starts_with_keyword(comment: Str) -> Bool {
   comment.first_bytes(keyword.size).equals_no_case_ascii(keyword)
 }
 
-// Whether what was probably meant as a marker begins on this line, even if it takes several.
-pub fn resembles_marker_at(lines: [Str], at: Int) -> Bool {
+// Whether what was probably meant as a marker begins on this line, even if it takes several. The
+// mentions are those of all the lines.
+pub fn resembles_marker_at(lines: [Str], at: Int, mentions: Mentions) -> Bool {
   line = lines[at]
-  if not line.contains("<!") { return has_mistyped_opening(line.trim()) }
+  if not line.contains("<!") { return has_mistyped_opening(line, at, mentions) }
   if line.cut_last_text("<!").1 is some(comment) and comment.contains("->") {
-    return resembles_marker(line)
+    return has_unmentioned_marker(line, at, mentions)
   }
 
   // Stopping at the next comment also keeps this from reading any line twice.
   rest = lines[at + 1..]
   size =
     rest.find_where(next => next.contains("<!") or parse_fence(next) is not none) else rest.size
-  resembles_marker(lines[at..at + 1 + size].join(" "))
+  has_unmentioned_marker(lines[at..at + 1 + size].join(" "), at, mentions)
 }
 
-// Whether the text was probably meant as a marker, even if it has no name, shares its line or is
-// mistyped. Prose can mention one between backticks.
-pub fn resembles_marker(text: Str) -> Bool {
+// The same for a line that's apart from any other, as a fence is.
+pub fn resembles_marker(line: Str) -> Bool {
+  has_unmentioned_marker(line, 0, find_mentions([line]))
+}
+
+// Whether the text, which begins with the line at `at`, has what was probably meant as a marker,
+// even if that has no name, shares its line or is mistyped.
+fn has_unmentioned_marker(text: Str, at: Int, mentions: Mentions) -> Bool {
   parts = text.split_text("<!")
-  var is_in_span = false
-  for at in 1..parts.size {
-    if count_backtick_runs(parts[at - 1]) % 2 == 1 { is_in_span = not is_in_span }
-    is_mention = is_in_span and parts[at - 1].ends_with("`") and parts[at].has('`')
-    (comment, _) = parts[at].trim_prefix("--").cut_text("->")
-    if not is_mention and names_a_step(comment) { return true }
+  var start = parts[0].size
+  for part in parts[1..] {
+    (comment, _) = part.trim_prefix("--").cut_text("->")
+    if not mentions.has((at, start)) and names_a_step(comment) { return true }
+    start += "<!".size + part.size
   }
 
-  has_mistyped_opening(text.trim())
-}
-
-// Each run begins a span of code, or ends one.
-fn count_backtick_runs(text: Str) -> Int {
-  text.bytes.chunks_by(byte => byte == '`').count(run => run[0] == '`')
+  has_mistyped_opening(text, at, mentions)
 }
 
 // As in <-- step: name -->
-fn has_mistyped_opening(text: Str) -> Bool {
-  if not text.ends_with("-->") { return false }
-  (opening, rest) = text.first_chars("<!--  {keyword}".size).lower_ascii().cut_text(keyword)
-  rest is not none and opening.has('-')
+fn has_mistyped_opening(text: Str, at: Int, mentions: Mentions) -> Bool {
+  if not text.trim_end().ends_with("-->") { return false }
+  (opening, rest) = text.trim().first_chars("<!--  {keyword}".size).lower_ascii().cut_text(keyword)
+  is_mention = opening.has('<') and mentions.has((at, text.cut('<').0.size))
+  rest is not none and opening.has('-') and not is_mention
 }
 
 // This is true of "step : two", "step read input" and "stpe: two", but not of "steps to take".

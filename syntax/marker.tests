@@ -37,10 +37,18 @@ test "a comment that's about something else doesn't" {
   expect not resembles_marker("<!-- {comment} -->")
 }
 
+fn begins_with_marker(lines: [Str]) -> Bool { resembles_marker_at(lines, 0, find_mentions(lines)) }
+
 test "a comment is followed onto later lines, up to its end" {
-  expect resembles_marker_at(["<!--", "", "step: two", "-->"], 0)
-  expect not resembles_marker_at(["<!--", "steps", "to take", "-->"], 0)
-  expect not resembles_marker_at(["<!--", "-->", "Step 2: the end"], 0)
-  expect not resembles_marker_at(["<!--", "```", "<<step two>>="], 0)
-  expect not resembles_marker_at(["A comment begins with <!--", "<!-- step: two -->"], 0)
+  expect begins_with_marker(["<!--", "", "step: two", "-->"])
+  expect not begins_with_marker(["<!--", "steps", "to take", "-->"])
+  expect not begins_with_marker(["<!--", "-->", "Step 2: the end"])
+  expect not begins_with_marker(["<!--", "```", "<<step two>>="])
+  expect not begins_with_marker(["A comment begins with <!--", "<!-- step: two -->"])
+}
+
+test "a mention may end its line, if its span goes on below" {
+  line = each("`<!-- step: a -->", " `<-- step: a -->")
+  expect not begins_with_marker([line, "b`"])
+  expect begins_with_marker([line, "b"])
 }

@@ -8,6 +8,7 @@ import ./notation {
   resembles_header, without_markup,
 }
 import ./roots { is_safe_path, path_in }
+import ./spans { Mentions, find_mentions }
 
 // Each undefined reference that's reported has a copy of its chunk's name.
 const max_name_bytes = 1000
@@ -55,6 +56,7 @@ pub fn read_entries(document: Document) -> List<Entry> fails InvalidDocument {
   reader = Reader { name: document.name, lines: document.text.lines() }
   reader.check_line_endings()
 
+  mentions = find_mentions(reader.lines)
   var entries = List<Entry>(), at = 0
   while at < reader.lines.size {
     invariant 0 <= at <= lines.size and opening_before(lines, at) is none
@@ -79,7 +81,10 @@ pub fn read_entries(document: Document) -> List<Entry> fails InvalidDocument {
 
       at = end + 1
     } else {
-      if reader.read_prose(at) is some(name) { entries.push(:step(name, reader.place(at))) }
+      if reader.read_prose(at, mentions) is some(name) {
+        entries.push(:step(name, reader.place(at)))
+      }
+
       at += 1
     }
   }
@@ -94,7 +99,9 @@ fn Reader.check_line_endings(self) {
 }
 
 // Returns the name of the step that this line begins, if any.
-fn Reader.read_prose(self, at: Int) -> Text? {
+fn Reader.read_prose(self, at: Int, mentions: Mentions) -> Text? {
+  proved require identical(mentions, find_mentions(@lines))
+
   claim if succeeds { result == parse_marker(@lines[at]) }
   claim if succeeds and result is none {
     not is_meant_as_marker(@lines, at) and not is_stray_header(@lines[at])
@@ -104,7 +111,7 @@ fn Reader.read_prose(self, at: Int) -> Text? {
   if parse_marker(line) is some(name) { return name }
 
   // Ignoring a mistyped marker would put its step's code into the step before.
-  if resembles_marker_at(@lines, at) { fail @invalid(at, :malformed_step) }
+  if resembles_marker_at(@lines, at, mentions) { fail @invalid(at, :malformed_step) }
 
   @refuse_header(at, without_markup(line))
   none
@@ -291,7 +298,9 @@ spec fn needs_entry(lines: [Str], at: Int) -> Bool {
 }
 
 spec fn is_meant_as_marker(lines: [Str], at: Int) -> Bool {
-  0 <= at < lines.size and (parse_marker(lines[at]) is not none or resembles_marker_at(lines, at))
+  0 <= at < lines.size
+    and (parse_marker(lines[at]) is not none
+      or resembles_marker_at(lines, at, find_mentions(lines)))
 }
 
 spec fn is_stray_header(line: Str) -> Bool { parse_header(without_markup(line)) is not none }

@@ -33,6 +33,10 @@ test "a marker on a line to itself begins a step, even between backticks" {
   expect parse("Run `make\n<!-- step: two -->\nall`.\n").steps() == ["two"]
 }
 
+test "a line that's a mistyped marker by itself is refused, even further on in a span" {
+  expect refused_line("Say `<!--\n    - step: a -->\n`\n") == 2
+}
+
 // The random documents below are written from parts whose meaning in Markdown is known. M stands
 // for a marker, and a line may wrap at any _.
 const harmless: List<Text> = [
@@ -48,7 +52,7 @@ const faulty: List<Text> = [
 // directly follow any other.
 table Setting | first: Str               | later: Str? | end: Str {
   paragraph   | "\n"                     | ""          | ""
-  hanging     | "\n"                     | "    - "    | ""
+  hanging     | "\n"                     | "    + "    | ""
   numbers     | "\n"                     | "2. "       | ""
   after_rule  | "* * *\n"                | ""          | ""
   after_fence | "~~~\n`\n~~~\n"          | ""          | ""
