@@ -8,15 +8,24 @@ pub type Mentions = Set<(Int, Int)>
 type Backticks { line: Int, end: Int, size: Int, is_escaped: Bool }
 
 pub fn find_mentions(lines: [Str]) -> Mentions {
-  var mentions = Mentions(), start = 0
-  for passage in lines.chunks_by(line => line.trim().is_empty()) {
-    // Nearly all of a document has nothing to find, and isn't worth dividing.
-    if not passage.any(line => line.contains("`<")) {
-      start += passage.size
-      continue
+  var mentions = Mentions(), end = 0
+
+  // Nearly all of a document has nothing to find, so only the passage around each `< is divided.
+  while lines[end..].find_where(line => line.contains("`<")) is some(gap) {
+    found = end + gap
+    var start = if lines[..found].find_last_where(ends_passage) is some(above) {
+      above + 1
+    } else {
+      0
     }
 
-    for paragraph in paragraphs_in(passage) {
+    end = if lines[found..].find_where(ends_passage) is some(size) {
+      found + size
+    } else {
+      lines.size
+    }
+
+    for paragraph in paragraphs_in(lines[start..end]) {
       for (line, at) in span_starts(paragraph) {
         if paragraph[line].get(at) == '<' { mentions.add((start + line, at)) }
       }
@@ -27,6 +36,9 @@ pub fn find_mentions(lines: [Str]) -> Mentions {
 
   mentions
 }
+
+// A line of no-break spaces isn't blank to Markdown.
+fn ends_passage(line: Str) -> Bool { line.trim().is_empty() }
 
 // A run of backticks opens a span only if one of the same length follows, and the first such closes
 // it.
