@@ -45,6 +45,8 @@
 - A `{# #}` comment only counts on a block's first line, and not on its fence.
 - A label above quoted or indented code stays prose, as that code does, so neither is refused.
 - A step's marker needs one line to itself. One that shares its line, even with a fence, takes several or is mistyped is refused, unless it's mentioned at the start of a span in backticks. In a fenced block, it's only code.
+- A backtick after a backslash opens no span, as in Markdown, but one in an HTML tag or comment may. A comment that begins a line is apart from the paragraphs around it, and so is a fence.
+- Where a paragraph ends is judged from its own lines, without following the lists around it, so odd indentation may be read otherwise than Markdown would. A table begins at the line above a row such as `--|--`, whatever its number of cells, or at a line with a `|` at each end.
 - A comment is a mistyped marker if it begins with the word `step`, or is one slip away from `step:`. So `<!-- stop: here -->` and `<!-- step through this -->` are refused. `<!-- steps to take -->` is prose, and so is a comment that has `step:` after other words.
 - Two documents can't have the same name, and nor can two steps.
 - A replacement has to come after its chunk's definition.

@@ -223,6 +223,25 @@ fn main() {
     })
   })
 
+  verify(
+    "a paragraph of 200,000 mentions, among backticks of 2,000 lengths that open nothing",
+    () => {
+      strays = repeated(2000, n => "a {"`".repeat(n + 2)}\n")
+      build(strays + "Write `<!-- step:\nname -->` there.\n".repeat(200_000)).is_empty()
+    },
+  )
+
+  verify("ten megabytes of spans, block quotes or list markers on a line with a mention", () => {
+    ["`<a>` ", "\\` ", "> ", "- "].all(part => {
+      build(part.repeat(10_000_000 / part.size) + "`<!-- step: a -->`\nmore\n".repeat(1000))
+        .is_empty()
+    })
+  })
+
+  verify("a fence with ten megabytes of quotes", () => {
+    build("```py " + "\"<<a>>=' ".repeat(1_000_000) + "\n```").is_empty()
+  })
+
   verify_edits()
   verify_folders()
 }
