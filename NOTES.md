@@ -1,7 +1,7 @@
 # Notes
 
 ## Open questions
-- **What should a step's folder be, if its name can't be one?** The ticket puts the name in the path as it is, but a step may be named `..` or `/etc`, which would break rule 7, and `One` and `one` may both be steps, which would break rule 9. So `step_files` fails at a step if one of its paths would be refused as a root's, or clashes with an earlier file's. That includes any name with a colon, such as `Part 1: setup`, since a file's path never has one. No name is rewritten, and the other calls accept such books.
+None. The owner has settled those in REVIEWS.md, and the rules below and in README.md are the answers.
 
 ## Rules that must always hold
 1. Every line of an inserted chunk gets the indentation of its reference, and is otherwise as I wrote it.
@@ -24,7 +24,7 @@
 - An inserted line is indented even if it's empty, which leaves trailing spaces.
 - A reference that shares its line is copied as code, as in `f(<<arguments>>)` or `<<a>>;`, since `(a<<8)|(b>>8)` looks just the same. A chunk that's only mentioned in that way is listed as unused, but nothing is said if it's used elsewhere too.
 - An addition that's written before its chunk's definition goes after the definition, like any other. The definition has to come before that step ends, or for an addition that's before every marker, before the first step ends.
-- Names are case-sensitive, but spacing doesn't count: `<< read  input >>` is `<<read input>>`. The same goes for a root's path, and for a step's name in its marker. A no-break or other Unicode space counts as spacing at the ends of a name or a line, and as indentation, but inside a name it's part of the name.
+- Names are case-sensitive, but spacing doesn't count: `<< read  input >>` is `<<read input>>`. The same goes for a root's path, and for a step's name in its marker. A no-break or other Unicode space counts as spacing at the ends of a name, beside a header, and as a reference's indentation, but inside a name it's part of the name. Beside a marker or a closing fence it isn't spacing, so the marker is refused, and the fence doesn't close its block.
 - A name can't be blank, begin with `<`, or hold `<<` or `>>`. A line such as `<<<a>>>` is plain code.
 - A root's path is refused if it has a backslash, a colon, a control character, or a part that's empty or only dots and spaces. `<<file::open>>` isn't a root.
 - Roots such as `NUL`, `aux.c` and `.git/config` are accepted. A caller checks untrusted books for them, and its own folder for links.
@@ -34,7 +34,7 @@
 - A fence counts at any indentation, and inside an HTML comment, which is a way to hide a chunk from readers. A chunk in a block quote is refused.
 - Lists and indented code aren't parsed, so a marker that's shown in indented code begins a step.
 - A bare fence ends a chunk, unless it's shorter than the chunk's own or four columns further in. If there's a pair of those, the rest of the chunk is taken for prose and an illustration, with no warning.
-- A block is refused as never closed if it holds a line such as ` ```c `, whose fence is as long as its own and isn't indented four columns further. To hold such a line, give the block a longer fence.
+- A block is refused as never closed if it holds a line such as ` ```c `, whose fence is as long as its own and isn't indented four columns further. That fence may follow a list's marker, such as `*` or `-`. To hold such a line, give the block a longer fence.
 - Blank lines may come before a header. A block that's never closed is refused, and so is one whose first line is almost a header, such as `# <<a>>=`, `<<a>> += y`, `<<a>>+` or `<<a>+=`. That goes for a `markdown` block too, unless the line only ends with a header, as the first of those does.
 - A block that begins with `<<a>>` and has more lines is refused, since its `=` may have been forgotten. An Erlang bit string is taken for code if it has no letter, as in `<<1, 2>>`, or has `.` or ` = ` after it, as in `<<Size:8>> = Packet`. So `<<phase 1: setup>> = x` is missed as a header.
 - A header that's later in a `markdown` block, or in a comment there, is an example.
@@ -66,5 +66,6 @@
 - A byte order mark in an edited file is code, like any other character.
 - A closing fence that's long enough already isn't lengthened, and no fence is ever shortened.
 - When edits have several faults, a failure to build comes first. Then come each file's path and CRs, in the order handed in, and then lines and copies, in the order of `files`.
+- A step whose name makes an unsafe or clashing path can't have a folder, and no name is rewritten. The other calls accept its book.
 - A step's name that has a slash makes nested folders, which may be inside another step's, so long as no files clash. A step with no roots may have any name.
 - When a step's folder has several faults, a circle comes first, then undefined references, then the limit on bytes, and then each file's path, in the order of `files`. A clash is reported with the first of the earlier files that it's with.

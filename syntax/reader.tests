@@ -175,3 +175,15 @@ test "an illustration can begin with a bit string of numbers" {
 test "a chunk is refused if only some of its lines end with CR alone" {
   expect refusal("```\n<<a>>=\nx\ry\r<<b>>\n```") == (3, :lone_cr)
 }
+
+test "a no-break space beside a marker or a closing fence isn't spacing" {
+  line = each("\u{a0}L", "L\u{a0}")
+  expect refusal(line.replace("L", "<!-- step: a -->")) == (1, :malformed_step)
+  expect refusal("```\n<<a>>=\n{line.replace("L", "```")}") == (1, :unclosed_block)
+}
+
+test "a fence after a list's marker interrupts a block, unless that has a longer one" {
+  line = each(" * ```js", "- ```js")
+  expect refusal("```\n<<a>>=\n{line}\n```") == (1, :unclosed_block)
+  expect contents("````\n<<a>>=\n{line}\n````") == [:code(line)]
+}
