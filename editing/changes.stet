@@ -18,6 +18,8 @@ pub type Changes = Map<Int, Change>
 // borders[n] says whether there's one below the first n built lines.
 pub fn find_changes(path: Str, built: Str, borders: [Bool], edited: Str) -> Changes
     fails RefusedEdit {
+  require borders.size == comparable_lines(built).size + 1
+
   before = comparable_lines(built)
   after = comparable_lines(edited)
   if after.find_where(line => line.has('\r')) is some(at) { fail :lone_cr(path, at + 1) }
