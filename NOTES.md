@@ -24,7 +24,7 @@ None. The owner has settled those in REVIEWS.md, and the rules below and in READ
 - An inserted line is indented even if it's empty, which leaves trailing spaces.
 - A reference that shares its line is copied as code, as in `f(<<arguments>>)` or `<<a>>;`, since `(a<<8)|(b>>8)` looks just the same. A chunk that's only mentioned in that way is listed as unused, but nothing is said if it's used elsewhere too.
 - An addition that's written before its chunk's definition goes after the definition, like any other. The definition has to come before that step ends, or for an addition that's before every marker, before the first step ends.
-- Names are case-sensitive, but spacing doesn't count: `<< read  input >>` is `<<read input>>`. The same goes for a root's path, and for a step's name in its marker. A no-break or other Unicode space counts as spacing at the ends of a name, beside a header, and as a reference's indentation, but inside a name it's part of the name. Beside a marker or a closing fence it isn't spacing, so the marker is refused, and the fence doesn't close its block.
+- Names are case-sensitive, but spacing doesn't count: `<< read  input >>` is `<<read input>>`. The same goes for a root's path, and for a step's name in its marker. A no-break or other Unicode space counts as spacing at the ends of a name, beside a header or a reference, and as indentation, but inside a name it's part of the name. Beside a marker or a closing fence it isn't spacing, so the marker is refused, and the fence doesn't close its block.
 - A name can't be blank, begin with `<`, or hold `<<` or `>>`. A line such as `<<<a>>>` is plain code.
 - A root's path is refused if it has a backslash, a colon, a control character, or a part that's empty or only dots and spaces. `<<file::open>>` isn't a root.
 - Roots such as `NUL`, `aux.c` and `.git/config` are accepted. A caller checks untrusted books for them, and its own folder for links.
