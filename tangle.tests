@@ -34,6 +34,17 @@ test "an unused chunk doesn't stop a build, even if it has a gap" {
   expect version.undefined().map(reference => reference.name) == ["later"]
 }
 
+test "an unused chunk's place is that of its latest replacement" {
+  version = latest_of(["<<file: m>>=\nx", "<<a>>=", "<<a>>:=", "<<a>>+="])
+  expect version.unused() == [Unused { name: "a", place: Place { document: "a.md", line: 9 } }]
+}
+
+test "a block in an HTML comment is a chunk like any other" {
+  text = "```\n<<file: m>>=\nx\n```\n<!--\n```\n<<file: m>>+=\ny\n```\n-->\n"
+  file = parse([Document { name: "d.md", text }]).latest().files()[0]
+  expect file.text == "x\ny\n" and file.sources.map(source => source.line) == [3, 8]
+}
+
 test "a circle is refused, even if no file uses it" {
   expect latest_of(["<<file: f>>=\nx", "<<a>>=\n<<b>>", "<<b>>=\n<<a>>"]) fails Circle { .. }
 }

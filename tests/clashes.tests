@@ -44,6 +44,14 @@ test "roots clash across steps and documents" {
   expect refusal([one, two]) == clash("two.md:3", "lib/x.c", "lib", "one.md:3")
 }
 
+test "a clash is only reported in a book that has no other fault" {
+  expect refusal([defining(["m", "M"])]) == clash("d.md:6", "M", "m", "d.md:2")
+
+  text = "```\n<<file: m>>=\nx\n```\n```\n<<file: M>>=\ny\n```\n```\n<<a>>+=\nz\n```\n"
+  expect refusal([Document { name: "d.md", text }])
+    == "d.md:10: <<a>> is added to, but isn't defined in this step or an earlier one"
+}
+
 // A slow, plain model of what a path names, on a disk that ignores all that it may.
 fn names_on_disk(path: Str) -> List<Text> {
   path.split('/').map(part => {

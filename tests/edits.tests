@@ -78,6 +78,15 @@ test "an unknown path, a repeated one and a CR alone are refused" {
   expect latest().carry_back([file("m.py", "def f():\n    a\rb\n")]) fails :lone_cr("m.py", 2)
 }
 
+test "paths and CRs are checked in the order handed in, and before any line is placed" {
+  text = block("<<file: p>>=\n  <<s>>") + block("<<s>>=\na") + block("<<file: q>>=\nb")
+  version = book_of(text).latest()
+  (p, q, r) = (file("p", "a2\n"), file("q", "b\rc\n"), file("r", ""))
+  expect version.carry_back([p]) fails :missing_indent("p", 1)
+  expect version.carry_back([p, q, r]) fails :lone_cr("q", 1)
+  expect version.carry_back([r, p, q]) fails :unknown_path("r")
+}
+
 test "a later step's file is unknown in an earlier one" {
   version = book_of(joined(steps) + block("<<file: n.py>>=")).at_step("one")
   expect version.carry_back([file("n.py", "")]) fails :unknown_path("n.py")
@@ -93,6 +102,11 @@ test "a shared chunk needs the same edits in every copy" {
   expect version.carry_back([p]) fails :copies_differ("s", "p", "q")
   expect version.carry_back([file("p", "x\ny\nz\n")])
     == revision(text.replace("p>>=\n<<s>>\n", "p>>=\n<<s>>\nz\n"), none)
+}
+
+test "the same edits to copies that are next to each other may be refused as different" {
+  version = book_of(block("<<file: m>>=\n<<s>>\n<<s>>") + block("<<s>>=\na\nb")).latest()
+  expect version.carry_back([file("m", "b\na\nb\na\n")]) fails :copies_differ("s", "m", "m")
 }
 
 test "what's typed is code, and is written as its block needs" {

@@ -113,3 +113,27 @@ test "other text in quotes on a fence means nothing" {
   title = each("\"s\"", "\"<<s>>\" a=\"b\"", "\"<<s>>+='", "\"on <<s>>+= and more\"", "'<<<s>>='")
   expect build("```py title={title}\ny\n```\n") == unchanged
 }
+
+// The root m, on lines 1 to 4.
+const root_m = "```\n<<file: m>>=\nx\n```\n"
+
+fn after_root(rest: Str) -> Book {
+  tangle.parse([Document { name: "d.md", text: root_m + rest }])
+}
+
+fn refusal_after_root(rest: Str) -> (Int, Reason)? {
+  _ = after_root(rest) catch e { return (e.place.line, e.reason) }
+  none
+}
+
+test "a header in a comment on a fence is refused, unless the comment is a template's" {
+  expect after_root("```py \{# <<file: m>>+= #}\ny\n```\n").latest().files()[0].text == "x\n"
+  expect refusal_after_root("```py /* <<file: m>>+= */\ny\n```\n") == (5, :misplaced_header)
+}
+
+test "a label is refused before a header in quotes, but after a fault in its block" {
+  start = "`<<file: m>>+=`\n```py title=\"<<file: m>>+=\"\n"
+  expect refusal_after_root("{start}y\n```\n") == (5, :misplaced_header)
+  expect refusal_after_root("{start}<<file: m>>+\ny\n```\n") == (7, :malformed_header)
+  expect refusal_after_root("{start}y\n") == (6, :unclosed_block)
+}

@@ -79,6 +79,15 @@ test "a replacement wins over adding a line and deleting an equal neighbor" {
   expect edit_steps(["a\n", "x\nx\n"], "a2\nx2\nx\n") == steps(["a2\n", "x2\nx\n"])
 }
 
+test "where the rule leaves a choice, earlier lines are kept, and the change comes later" {
+  start = "<!-- step: one -->\n" + block("<<file: m>>=", "x\n") + "<!-- step: two -->\n"
+  version = parse(start + block("<<file: m>>+=", "x\n")).latest()
+  (edited, code) = each(("x\n", ""), ("x\nx\nx\n", "x\nx\n"))
+  revised = Document { name: "d.md", text: start + block("<<file: m>>+=", code) }
+  expect version.carry_back([EditedFile { path: "m", text: edited }])
+    == tangle.Revision { documents: [revised], step: "two" }
+}
+
 test "the rule still holds with 500 changed lines in the file" {
   rows = List.filled_by(498, n => "row {n}\n").join("")
   fixed = rows.replace("row", "fixed")
