@@ -10,13 +10,14 @@ pub module
 
 import system
 import ./assembly/chunk { list_references }
-import ./assembly/clashes { Paths, check_roots, has_no_clash, is_clash, paths_clash }
+import ./assembly/clashes { check_roots, has_no_clash }
+import ./assembly/folders { build_folders }
 import ./assembly/history {
   History, entries_in, marker_of, pieces_in, pieces_in_step, read_history,
 }
 import ./assembly/laws {
-  Contents, are_files_of, can_coexist, contents_of, in_folder, files_have_all_code,
-  files_have_no_other_code, has_all_code, has_no_other_code, size_of,
+  are_files_of, are_folders, can_coexist, files_have_all_code, files_have_no_other_code,
+  has_all_code, has_no_other_code, is_first_failure, size_of,
 }
 import ./assembly/linking { Linker }
 import ./assembly/meaning {
@@ -29,7 +30,7 @@ import ./editing/placing { place_changes }
 import ./editing/refusal
 import ./syntax/document
 import ./syntax/reader { Piece, read_entries }
-import ./syntax/roots { is_safe_path, path_in }
+import ./syntax/roots { path_in }
 import ./syntax/writer { is_edited, rewritten }
 
 pub type Document = document.Document
@@ -43,11 +44,15 @@ pub type FilePath = roots.FilePath
 pub type RefusedEdit = refusal.RefusedEdit
 
 // Documents that have been parsed. Its versions share their text.
-pub type Book { history: History, documents: Frozen<List<Document>> }
+pub type Book { internal readonly history: History, documents: Frozen<List<Document>> }
   claim has_no_clash(@history.pieces)
 
 // The chunks as they stood at the end of a step, or of the whole book. They have no circle.
-pub type Version { outline: Outline, documents: Frozen<List<Document>>, step: Text? }
+pub type Version {
+  internal readonly outline: Outline,
+  documents: Frozen<List<Document>>,
+  step: Text?,
+}
   claim has_no_clash(@outline.pieces)
   claim has_short_names(@outline.pieces)
 
@@ -159,68 +164,14 @@ pub fn Book.step_files(
   if_undefined: IfUndefined = :refuse,
   max_bytes: Size = system.default_decode_limit,
 ) -> List<File> fails FailedStep {
-  spec steps = @history.steps.keys()
-
-  claim if succeeds { @are_folders(result, steps, if_undefined, max_bytes) }
+  claim if succeeds {
+    are_folders(self, result, @history.steps.keys(), if_undefined, max_bytes)
+  }
 
   // The steps before the one that fails could have been given, and its fault is real.
-  claim if fails FailedStep { step, reason } {
-    steps.find(step) is some(at) and any earlier: List<File> {
-      @are_folders(earlier, steps[..at], if_undefined, max_bytes)
-        and @is_fault(reason, step, earlier, if_undefined, max_bytes)
-    }
-  }
+  claim if fails failure { is_first_failure(self, failure, if_undefined, max_bytes) }
 
-  var files = List<File>(), paths = Paths(), room = max_bytes
-  for done, step in @steps() {
-    invariant @are_folders(files, steps[..done], if_undefined, max_bytes)
-    invariant room == max_bytes - files.sum(file => file.text.size)
-    invariant paths.added == files.map(file => file.path)
-
-    prove steps.find(step) == done
-    built = @at_step(step).files(if_undefined, room) catch failure {
-      reason: StepFault = match take failure {
-        Circle(circle) => :circle(circle)
-        Undefined(undefined) => :undefined(undefined)
-        TooLarge(_) => :too_large(TooLarge { max_bytes })
-        UnknownStep(_) => panic("the book lists this step")
-      }
-
-      prove @is_fault(reason, step, files, if_undefined, max_bytes)
-      fail FailedStep { step, reason }
-    }
-
-    spec before = files
-    spec folder = @folder_of(step)
-    for count, file in take built {
-      invariant files.map(each => contents_of(each))
-        == before.map(each => contents_of(each)) + folder[..count]
-      invariant can_coexist(files) and paths.added == files.map(each => each.path)
-      invariant room == max_bytes - files.sum(each => each.text.size)
-
-      // A step may have any name, even one such as "..", which leads out of the caller's folder.
-      joined = "{step}/{file.path}"
-      prove joined.bytes == folder[count].path
-      path = FilePath.of(joined) else {
-        prove @is_fault(:unsafe_path(joined), step, before, if_undefined, max_bytes)
-        fail FailedStep { step, reason: :unsafe_path(joined) }
-      }
-
-      // One version's files never clash, but those of the steps "a" and "A" would.
-      if not paths.add(path) {
-        earlier = files.first_where(each => is_clash(each.path, path)) else panic("one clashes")
-        prove before.any(each => each.path == earlier.path)
-          or folder[..count].any(each => each.path == earlier.path.bytes)
-        prove @is_fault(:clashing_paths(path, earlier.path), step, before, if_undefined, max_bytes)
-        fail FailedStep { step, reason: :clashing_paths(path, earlier.path) }
-      }
-
-      room -= file.text.size
-      files.push(File { path, text: take file.text, sources: take file.sources })
-    }
-  }
-
-  files
+  build_folders(self, if_undefined, max_bytes)
 }
 
 // Returns every reference to a chunk that this version doesn't define.
@@ -275,11 +226,7 @@ pub fn Version.files(
   }
 
   // No file can overwrite another, or take the place of its folder.
-  claim if succeeds {
-    every j in 0..result.size {
-      every i in 0..j { not paths_clash(result[i].path.bytes, result[j].path.bytes) }
-    }
-  }
+  claim if succeeds { can_coexist(result) }
 
   if if_undefined is :refuse {
     references = @outline.gaps()
@@ -403,63 +350,5 @@ spec fn have_paths_of(edited: [EditedFile], built: [File]) -> Bool {
   every j, file in edited {
     (any each in built { each.path == file.path })
       and every i in 0..j { edited[i].path != file.path }
-  }
-}
-
-// The files are all that these steps' folders should have, in order, and nothing is wrong with
-// them.
-spec fn Book.are_folders(
-  self,
-  files: [File],
-  steps: [Text],
-  if_undefined: IfUndefined,
-  max_bytes: Int,
-) -> Bool {
-  (every step in steps { @builds(step, if_undefined) })
-    and files.map(file => contents_of(file)) == steps.flat_map(step => @folder_of(step))
-    and files.sum(file => file.text.size) <= max_bytes
-    and can_coexist(files)
-}
-
-spec fn Book.folder_of(self, step: Text) -> [Contents] {
-  version = @at_step(step) catch _ { return [] }
-  root_names = version.outline.chunks.keys().filter(name => is_root(name))
-  in_folder(step, root_names, version.outline.pieces)
-}
-
-// Whether the step can be built alone, given enough bytes.
-spec fn Book.builds(self, step: Text, if_undefined: IfUndefined) -> Bool {
-  version = @at_step(step) catch _ { return false }
-  if_undefined is :leave_out or not any reference: Reference { version.outline.is_gap(reference) }
-}
-
-// Whether the step really has this fault, after the earlier steps' files.
-spec fn Book.is_fault(
-  self,
-  fault: StepFault,
-  step: Text,
-  earlier: [File],
-  if_undefined: IfUndefined,
-  max_bytes: Int,
-) -> Bool {
-  folder = @folder_of(step)
-  match fault {
-    :circle(circle) =>
-      @at_step(step) fails Circle { references } and references == circle.references
-    :undefined(undefined) => {
-      version = @at_step(step) catch _ { return false }
-      not @builds(step, if_undefined) and every reference: Reference {
-        undefined.references.has(reference) == version.outline.is_gap(reference)
-      }
-    }
-    :too_large(too_large) => too_large.max_bytes == max_bytes
-      and earlier.sum(file => file.text.size) + folder.sum(file => file.text.size) > max_bytes
-    :unsafe_path(path) => not is_safe_path(path) and any file in folder { file.path == path.bytes }
-    :clashing_paths(path, earlier_path) => paths_clash(earlier_path.bytes, path.bytes)
-      and any at, file in folder {
-        file.path == path.bytes
-          and (earlier.any(each => each.path == earlier_path)
-            or folder[..at].any(each => each.path == earlier_path.bytes))
-      }
   }
 }

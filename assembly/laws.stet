@@ -1,9 +1,9 @@
-// What a version's files should be, and the proof that such files neither lose an author's code nor
-// make any up. Nothing here is compiled.
+// What a version's files and the steps' folders should be, and the proof that such files neither
+// lose an author's code nor make any up. Nothing here is compiled.
 import ../syntax/document { Place }
 import ../syntax/reader { Line, Piece }
-import ../syntax/roots { path_in }
-import ../tangle { File }
+import ../syntax/roots { is_safe_path, path_in }
+import ../tangle { Book, Circle, FailedStep, File, IfUndefined, Reference, StepFault }
 import ./clashes { paths_clash }
 import ./meaning {
   OutputLine, is_root, lines_of, output_of, output_of_line, output_to_depth, refers_to, sources_of,
@@ -43,6 +43,86 @@ pub spec fn in_folder(folder: Text, root_names: [Text], pieces: [Piece]) -> [Con
 pub spec fn can_coexist(files: [File]) -> Bool {
   every j in 0..files.size {
     every i in 0..j { not paths_clash(files[i].path.bytes, files[j].path.bytes) }
+  }
+}
+
+// The files are all that these steps' folders should have, in order, and nothing is wrong with
+// them.
+pub spec fn are_folders(
+  book: Book,
+  files: [File],
+  steps: [Text],
+  if_undefined: IfUndefined,
+  max_bytes: Int,
+) -> Bool {
+  (every step in steps { builds(book, step, if_undefined) })
+    and files.map(file => contents_of(file)) == steps.flat_map(step => folder_of(book, step))
+    and files.sum(file => file.text.size) <= max_bytes
+    and can_coexist(files)
+}
+
+pub spec fn folder_of(book: Book, step: Text) -> [Contents] {
+  version = book.at_step(step) catch _ { return [] }
+  root_names = version.outline.chunks.keys().filter(name => is_root(name))
+  in_folder(step, root_names, version.outline.pieces)
+}
+
+// Whether the step can be built alone, given enough bytes.
+pub spec fn builds(book: Book, step: Text, if_undefined: IfUndefined) -> Bool {
+  version = book.at_step(step) catch _ { return false }
+  if_undefined is :leave_out or not any reference: Reference { version.outline.is_gap(reference) }
+}
+
+// Whether the step has this fault, and those before it have none.
+pub spec fn is_first_failure(
+  book: Book,
+  failure: FailedStep,
+  if_undefined: IfUndefined,
+  max_bytes: Int,
+) -> Bool {
+  steps = book.history.steps.keys()
+  steps.find(failure.step) is some(at) and any earlier: List<File> {
+    are_folders(book, earlier, steps[..at], if_undefined, max_bytes)
+      and is_fault(book, failure.reason, failure.step, earlier, if_undefined, max_bytes)
+  }
+}
+
+// Whether the step really has this fault, after the earlier steps' files.
+pub spec fn is_fault(
+  book: Book,
+  fault: StepFault,
+  step: Text,
+  earlier: [File],
+  if_undefined: IfUndefined,
+  max_bytes: Int,
+) -> Bool {
+  folder = folder_of(book, step)
+  match fault {
+    :circle(circle) =>
+      book.at_step(step) fails Circle { references } and references == circle.references
+    :undefined(undefined) => {
+      version = book.at_step(step) catch _ { return false }
+      not builds(book, step, if_undefined) and every reference: Reference {
+        undefined.references.has(reference) == version.outline.is_gap(reference)
+      }
+    }
+    :too_large(too_large) => too_large.max_bytes == max_bytes
+      and earlier.sum(file => file.text.size) + folder.sum(file => file.text.size) > max_bytes
+    :unsafe_path(_) | :clashing_paths(_, _) => is_path_fault(fault, folder, earlier)
+  }
+}
+
+// Whether one of the folder's paths really is unsafe, or clashes with one that comes before it.
+pub spec fn is_path_fault(fault: StepFault, folder: [Contents], earlier: [File]) -> Bool {
+  match fault {
+    :unsafe_path(path) => not is_safe_path(path) and any file in folder { file.path == path.bytes }
+    :clashing_paths(path, earlier_path) => paths_clash(earlier_path.bytes, path.bytes)
+      and any at, file in folder {
+        file.path == path.bytes
+          and (earlier.any(each => each.path == earlier_path)
+            or folder[..at].any(each => each.path == earlier_path.bytes))
+      }
+    else => false
   }
 }
 
