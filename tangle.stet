@@ -24,14 +24,11 @@ import ./assembly/meaning {
   has_circle, has_short_names, is_circle, is_defined, is_root, is_undefined,
 }
 import ./assembly/outline { Outline }
-import ./editing/borders { BorderFinder }
-import ./editing/changes { Changes, comparable_lines, find_changes }
-import ./editing/placing { place_changes }
 import ./editing/refusal
+import ./editing/revising { builds_edits, have_paths_of, revise }
 import ./syntax/document
-import ./syntax/reader { Piece, read_entries }
+import ./syntax/reader { read_entries }
 import ./syntax/roots { path_in }
-import ./syntax/writer { is_edited, rewritten }
 
 pub type Document = document.Document
 pub type Place = document.Place
@@ -50,8 +47,8 @@ pub type Book { internal readonly history: History, documents: Frozen<List<Docum
 // The chunks as they stood at the end of a step, or of the whole book. They have no circle.
 pub type Version {
   internal readonly outline: Outline,
-  documents: Frozen<List<Document>>,
-  step: Text?,
+  internal readonly documents: Frozen<List<Document>>,
+  internal readonly step: Text?,
 }
   claim has_no_clash(@outline.pieces)
   claim has_short_names(@outline.pieces)
@@ -267,74 +264,10 @@ pub fn Version.carry_back(
   claim if succeeds {
     @files(if_undefined, max_bytes) succeeds
       and have_paths_of(edited, @files(if_undefined, max_bytes))
-      and @builds_edits(result.documents, @files(if_undefined, max_bytes), edited)
+      and builds_edits(self, result.documents, @files(if_undefined, max_bytes), edited)
   }
 
-  built = @files(if_undefined, max_bytes)
-
-  // A version doesn't keep the book's blocks, which would cost every build their memory.
-  history = read_history(@documents.value) catch _ { panic("these documents were accepted") }
-  edits = place_changes(@outline, changes_in(built, edited, BorderFinder(history.pieces)))
-
-  var edited_pieces = Map<Text, List<Piece>>(), step: Text? = none
-  for at, piece in history.pieces {
-    if not is_edited(piece, edits) { continue }
-    if edited_pieces.is_empty() { step = history.first_step_with(at) }
-    edited_pieces.get_or_insert(piece.place.document, []).push(piece)
-  }
-
-  documents =
-    @documents.value.filter_map(each => rewritten(each, try edited_pieces.get(each.name), edits))
-
-  // The caller will overwrite its prose with these, so a bug here mustn't get that far.
-  if not @builds_edits(documents, built, edited) { panic("the new documents build other files") }
-  Revision { documents, step }
-}
-
-// Whether the book is accepted with the revised documents in place of its own, and this version of
-// it then builds the edited files, and the others as they were built before.
-fn Version.builds_edits(self, revised: [Document], built: [File], edited: [EditedFile]) -> Bool {
-  var documents = Map.of(@documents.value, each => (each.name, each))
-  for each in revised { documents[each.name] = each }
-
-  rebuilt = {
-    book = parse(documents.values())
-    version = if @step is some(name) { book.at_step(name) } else { book.latest() }
-    version.files(:leave_out)
-  } catch _ {
-    return false
-  }
-
-  if rebuilt.map(file => file.path) != built.map(file => file.path) { return false }
-  texts = Map.of(edited, file => (file.path, file.text))
-  for at, file in rebuilt {
-    is_right = match texts.get(file.path) {
-      some(text) => comparable_lines(file.text) == comparable_lines(text)
-      none => file.text == built[at].text
-    }
-
-    if not is_right { return false }
-  }
-
-  true
-}
-
-fn changes_in(built: [File], edited: [EditedFile], finder: BorderFinder) -> Map<Text, Changes>
-    fails RefusedEdit {
-  claim if succeeds { have_paths_of(edited, built) }
-
-  var positions = Map<Text, Size>()
-  for at, file in built { positions[file.path] = at }
-
-  var changes = Map<Text, Changes>()
-  for file in edited {
-    at = positions.get(file.path) else fail :unknown_path(file.path)
-    if changes.has(file.path) { fail :repeated_path(file.path) }
-    borders = finder.borders(built[at].sources)
-    changes[file.path] = find_changes(file.path, built[at].text, borders, file.text)
-  }
-
-  changes
+  revise(self, @files(if_undefined, max_bytes), edited)
 }
 
 // Returns where a line of the file was written, or none if the file has no such line. The first is
@@ -343,12 +276,4 @@ pub fn File.source_of(self, line: Int) -> Place? {
   claim result == if 1 <= line <= @sources.size { @sources[line - 1] } else { none }
 
   if line < 1 { none } else { @sources.get(line - 1) }
-}
-
-// Each edited file is one of those that were built, and none is given twice.
-spec fn have_paths_of(edited: [EditedFile], built: [File]) -> Bool {
-  every j, file in edited {
-    (any each in built { each.path == file.path })
-      and every i in 0..j { edited[i].path != file.path }
-  }
 }

@@ -107,24 +107,3 @@ test "max_bytes soon stops a document that doubles a long chain of references" {
   version = latest_of(blocks.map(block => block[..]))
   expect version.files(max_bytes: 500_000) fails TooLarge { .. }
 }
-
-test "the check on carrying back only passes documents that build what was handed in" {
-  blocks: List<Str> = ["<!-- step: 1 -->", "<<file: f>>=\nx", "<<file: g>>=\ny", "<!-- step: 2 -->"]
-  original = document_of("a.md", blocks + ["<<file: f>>+=\nlater"])
-  version = parse([original]).at_step("1")
-  edited = [EditedFile { path: "f", text: "w\r\n " }]
-  right = original.text.replace("x", "w\n")
-  expect version.builds_edits([Document { name: "a.md", text: right }], version.files(), edited)
-
-  wrong = each(
-    original.text,
-    right.replace("w\n", "w"),
-    right.replace("y", "z"),
-    right.replace("file: g", "file: h"),
-    right.replace("file: g", "g"),
-    right.replace("step: 1", "step: 0"),
-    right + "```",
-  )
-
-  expect not version.builds_edits([Document { name: "a.md", text: wrong }], version.files(), edited)
-}
