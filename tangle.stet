@@ -11,15 +11,15 @@ pub module
 import system
 import ./assembly/chunk { list_references }
 import ./assembly/clashes { check_roots, has_no_clash }
+import ./assembly/files { expand_roots }
 import ./assembly/folders { build_folders }
 import ./assembly/history {
   History, entries_in, marker_of, pieces_in, pieces_in_step, read_history,
 }
 import ./assembly/laws {
-  are_files_of, are_folders, can_coexist, files_have_all_code, files_have_no_other_code,
-  has_all_code, has_no_other_code, is_first_failure, size_of,
+  are_files_of, are_folders, can_coexist, has_all_code, has_no_other_code, is_first_failure,
+  size_of,
 }
-import ./assembly/linking { Linker }
 import ./assembly/meaning {
   has_circle, has_short_names, is_circle, is_defined, is_root, is_undefined,
 }
@@ -28,7 +28,7 @@ import ./editing/refusal
 import ./editing/revising { builds_edits, have_paths_of, revise }
 import ./syntax/document
 import ./syntax/reader { read_entries }
-import ./syntax/roots { path_in }
+import ./syntax/roots
 
 pub type Document = document.Document
 pub type Place = document.Place
@@ -230,24 +230,7 @@ pub fn Version.files(
     if not references.is_empty() { fail Undefined { references } }
   }
 
-  linker = Linker(@outline)
-  var files = List<File>(), room = max_bytes
-  for number in 0..@outline.chunks.size {
-    spec done = @outline.chunks.keys()[..number].filter(name => is_root(name))
-
-    invariant are_files_of(files, done, pieces)
-    invariant room == max_bytes - size_of(done, pieces)
-
-    name = @outline.chunks.key_at(number)
-    path = path_in(name) else continue
-    expansion = linker.expand(name, room) else fail TooLarge { max_bytes }
-    room -= expansion.text.size
-    files.push(File { path, text: take expansion.text, sources: take expansion.sources })
-  }
-
-  proof files_have_all_code(files, @outline)
-  proof files_have_no_other_code(files, root_names, pieces)
-  files
+  expand_roots(@outline, max_bytes)
 }
 
 // Works out the documents that would build the edited files. They're compared with what `files`
