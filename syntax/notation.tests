@@ -12,15 +12,6 @@ test "a root's name has one spelling" {
   expect parse_header(each("<<file:a.c>>=", "<< file:  a.c >>="))?.name == "file: a.c"
 }
 
-test "a header with no name, or with code after it, only resembles one" {
-  line = each("<<>>=", "<< >>+=", "<<a>>= 1", "<<a>>:= // new")
-  expect parse_header(line) is none and resembles_header(line)
-}
-
-test "code doesn't resemble a header" {
-  expect not resembles_header(each("x >>= 1", "<<Size:8>> = Packet", "<<a>>", ""))
-}
-
 test "a reference keeps its indentation exactly" {
   expect parse_content("<<a>>") == :reference("", "a")
   expect parse_content("\t  <<größe  lesen>> ") == :reference("\t  ", "größe lesen")

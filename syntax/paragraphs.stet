@@ -1,7 +1,7 @@
 // Divides prose into the texts that a span of code can't reach out of. Those are paragraphs, and
 // also headings, list items and table rows, which count as paragraphs here.
 import ./fence { is_list_marker, parse_fence, width_of }
-import ./notation { blanks, is_underline }
+import ./notation { blanks, trimmed }
 
 const rule_marks = ascii_set("-*_")
 const delimiter_marks = ascii_set("|-: \t")
@@ -93,6 +93,12 @@ fn stands_alone(text: Str) -> Bool {
     or is_underline(text)
     or is_rule(text)
     or parse_fence(text) is not none
+}
+
+// Whether the line is only - or only =, which makes the line above it a heading.
+pub fn is_underline(line: Str) -> Bool {
+  marks = trimmed(line)
+  marks.get(0) is some('-' | '=') and marks.bytes.all(mark => mark == marks[0])
 }
 
 // As in *** or - - -

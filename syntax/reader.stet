@@ -1,12 +1,13 @@
 // Reads what one document says, in order, without looking at what its names refer to.
 import ./document { Document, InvalidDocument, Place, Reason }
 import ./fence { Fence, parse_fence }
-import ./marker { parse_marker, resembles_marker, resembles_marker_at }
-import ./notation {
-  Content, Operator, ends_with_header, ends_with_template_header, has_header_in_quotes,
-  is_header_in_backticks, is_underline, lacks_operator, parse_content, parse_header,
-  resembles_header, without_markup,
+import ./lost_headers {
+  ends_with_header, ends_with_template_header, has_header_in_quotes, is_header_in_backticks,
+  lacks_operator, resembles_header, without_markup,
 }
+import ./marker { parse_marker, resembles_marker, resembles_marker_at }
+import ./notation { Content, Operator, parse_content, parse_header }
+import ./paragraphs { is_underline }
 import ./roots { is_safe_path, path_in }
 import ./spans { Mentions, find_mentions }
 
