@@ -6,7 +6,7 @@ import ./lost_headers {
   lacks_operator, resembles_header, without_markup,
 }
 import ./marker { parse_marker, resembles_marker, resembles_marker_at }
-import ./notation { Content, Operator, parse_content, parse_header }
+import ./notation { Content, Header, Operator, parse_content, parse_header }
 import ./paragraphs { is_underline }
 import ./roots { is_safe_path, path_in }
 import ./spans { Mentions, find_mentions }
@@ -23,6 +23,15 @@ pub data Line { place: Place, content: Content }
 
 type Reader { name: Str, lines: List<Str> }
 
+// A fenced block, with the positions of its fences. `first` is that of its first line that isn't
+// blank, or of its closing fence if there's none.
+type Block { fence: Fence, kind: BlockKind, opening: Size, first: Size, closing: Size }
+
+// Only a chunk has a header. An example is a block of Markdown, which may show the notation.
+type BlockKind = chunk(Header) | example | illustration
+
+// A CR alone is refused first. Any other fault is in the earliest line of prose or block that has
+// one, and read_prose and check_block give the order within those.
 pub fn read_entries(document: Document) -> List<Entry> fails InvalidDocument {
   spec lines = document.text.lines()
 
@@ -34,7 +43,7 @@ pub fn read_entries(document: Document) -> List<Entry> fails InvalidDocument {
 
   // A block that has a label, or a header in quotes on its fence, is a piece, unless it's an
   // example.
-  claim if succeeds { has_labeled_blocks(result, lines, lines.size) }
+  claim if succeeds { has_meant_chunks(result, lines, lines.size) }
 
   // Each entry says what the document does at its place, and they're in the document's order.
   claim if succeeds {
@@ -63,24 +72,16 @@ pub fn read_entries(document: Document) -> List<Entry> fails InvalidDocument {
     invariant 0 <= at <= lines.size and opening_before(lines, at) is none
     invariant misses_nothing(entries, lines, at)
     invariant is_uninterrupted(lines, at)
-    invariant has_labeled_blocks(entries, lines, at)
+    invariant has_meant_chunks(entries, lines, at)
     invariant every entry in entries { is_as_written(entry, document.name, lines) }
     invariant every entry in entries { line_of(entry) <= at }
     invariant are_in_order(entries)
 
     if parse_fence(reader.lines[at]) is some(fence) {
-      if ends_with_header(reader.lines[at]) { fail reader.invalid(at, :misplaced_header) }
-      if resembles_marker(reader.lines[at]) { fail reader.invalid(at, :malformed_step) }
-      end = reader.find_closing(fence, at)
-      proof block_lasts(lines, fence, at, end)
-      block = reader.read_block(fence, at + 1, end)
-      reader.check_closing(fence, at, end)
-      match take block {
-        some(piece) => entries.push(:piece(piece))
-        none => reader.refuse_label(fence, at)
-      }
-
-      at = end + 1
+      block = reader.check_block(fence, at)
+      proof block_lasts(lines, block.fence, at, block.closing)
+      at = block.closing + 1
+      if reader.read_piece(block) is some(piece) { entries.push(:piece(piece)) }
     } else {
       if reader.read_prose(at, mentions) is some(name) {
         entries.push(:step(name, reader.place(at)))
@@ -114,111 +115,132 @@ fn Reader.read_prose(self, at: Int, mentions: Mentions) -> Text? {
   // Ignoring a mistyped marker would put its step's code into the step before.
   if resembles_marker_at(@lines, at, mentions) { fail @invalid(at, :malformed_step) }
 
-  @refuse_header(at, without_markup(line))
+  // A stray header usually means that a fence is missing. Ignoring it would lose the chunk's code.
+  if parse_header(without_markup(line)) is not none { fail @invalid(at, :misplaced_header) }
   none
 }
 
-// Markdown would end the block with the document, but that would put prose into the code.
-fn Reader.find_closing(self, fence: Fence, opening: Size) -> Int {
-  claim if succeeds { ends_at(@lines, fence, opening, result) }
+// Returns the block that a fence opens, unless its code could be lost or misread. Every refusal of
+// a block is here, and the first that applies is the one that's reported.
+fn Reader.check_block(self, take fence: Fence, opening: Size) -> Block {
+  proved require opening < @lines.size and parse_fence(@lines[opening]) == fence
 
-  for at in opening + 1..@lines.size {
-    if fence.is_closed_by(@lines[at]) { return at }
-  }
-
-  fail @invalid(opening, :unclosed_block)
-}
-
-// A block that has lost its closing fence runs on to a later block's, and swallows the chunks and
-// markers on its way.
-fn Reader.check_closing(self, fence: Fence, opening: Int, end: Int) {
-  if @lines[opening + 1..end].any(line => fence.is_interrupted_by(line)) {
-    fail @invalid(opening, :unclosed_block)
-  }
-}
-
-// Reads the lines between two fences. A block with no header is only an illustration.
-fn Reader.read_block(self, fence: Fence, start: Size, end: Size) -> Piece? {
   claim if succeeds {
-    every at in start..end {
-      if is_meant_as_header(@lines, fence, start, end, at) {
-        result is some(piece) and piece.place.line == at + 1
+    result.fence == old fence and ends_at(@lines, result.fence, opening, result.closing)
+  }
+
+  // A block is a chunk if anything in it, on its fence or above it says so.
+  claim if succeeds {
+    every at in opening + 1..result.closing {
+      if is_meant_as_header(@lines, result.fence, opening + 1, result.closing, at) {
+        result.kind is :chunk(_) and result.first == at
       }
     }
   }
 
-  claim if succeeds and result is some(piece) {
-    start < piece.place.line
-      and piece.place.line + piece.lines.size == end
-      and has_lines_of_block(piece, @name, @lines, fence)
-      and piece.name.size <= max_name_bytes
-  }
-
-  first = start + try @lines[start..end].find_where(line => not line.is_blank())
-  header = parse_header(@lines[first]) else {
-    @check_illustration(fence, first, end)
-    return none
-  }
-
-  if header.name.size > max_name_bytes { fail @invalid(first, :name_too_long(max_name_bytes)) }
-  if path_in(header.name) is some(path) and not is_safe_path(path) {
-    fail @invalid(first, :unsafe_path(path))
-  }
-
-  var lines = List<Line>()
-  for at in first + 1..end {
-    // Each line so far was read as it's written, and none was a header.
-    invariant lines.size == at - first - 1
-    invariant every i, line in lines { is_line_at(line, @name, @lines, fence, first + 1 + i) }
-    invariant every i in first + 1..at { parse_header(@lines[i]) is none }
-
-    @refuse_header(at, @lines[at])
-    lines.push(Line { place: @place(at), content: parse_content(fence.without_margin(@lines[at])) })
-  }
-
-  Piece { name: header.name, operator: header.operator, place: @place(first), lines }
-}
-
-fn Reader.check_illustration(self, fence: Fence, first: Int, end: Int) {
-  spec is_markdown = fence.language == "markdown" or fence.language == "md"
-  spec has_more = any at in first + 1..end { not @lines[at].is_blank() }
+  claim if succeeds and is_meant_as_chunk(@lines, opening) { result.kind is :chunk(_) }
 
   claim if succeeds {
-    not resembles_header(@lines[first]) and not (lacks_operator(@lines[first]) and has_more)
+    every at in opening + 1..result.closing { not result.fence.is_interrupted_by(@lines[at]) }
   }
 
-  claim if succeeds and not is_markdown {
-    not ends_with_header(@lines[first])
-      and not ends_with_template_header(@lines[first])
-      and every at in first..end { parse_header(@lines[at]) is none }
+  claim if succeeds and result.kind is :chunk(header) {
+    opening < result.first < result.closing
+      and parse_header(@lines[result.first]) == header
+      and header.name.size <= max_name_bytes
   }
 
-  line = @lines[first]
-  has_code = @lines[first + 1..end].any(later => not later.is_blank())
-  if resembles_header(line) or (lacks_operator(line) and has_code) {
-    fail @invalid(first, :malformed_header)
+  // The opening fence can't share its line with a header or a marker.
+  if ends_with_header(@lines[opening]) { fail @invalid(opening, :misplaced_header) }
+  if resembles_marker(@lines[opening]) { fail @invalid(opening, :malformed_step) }
+
+  // Markdown would end the block with the document, but that would put prose into the code.
+  block = @find_block(fence, opening) else fail @invalid(opening, :unclosed_block)
+
+  // The first line has to be a good header, or else nothing like one.
+  if block.kind is :chunk(header) {
+    if fault_in_name(header.name) is some(reason) { fail @invalid(block.first, reason) }
+  } else if @has_mistyped_header(block) {
+    fail @invalid(block.first, :malformed_header)
   }
 
-  if fence.is_example() { return }
+  // A block that has lost its closing fence runs on to a later block's, and swallows the chunks and
+  // markers on its way.
+  if @late_header(block) is some(at) { fail @invalid(at, :misplaced_header) }
+  if @is_interrupted(block) { fail @invalid(opening, :unclosed_block) }
 
-  if ends_with_header(line) or ends_with_template_header(line) {
-    fail @invalid(first, :malformed_header)
+  // If a block has no header, then a label above it was meant as one, and so was one in quotes on
+  // its fence.
+  if block.kind is :illustration {
+    if @label_above(opening) is some(at) { fail @invalid(at, :misplaced_header) }
+    if has_header_in_quotes(@lines[opening]) { fail @invalid(opening, :misplaced_header) }
   }
 
-  for at in first..end { @refuse_header(at, @lines[at]) }
+  block
 }
 
-// A stray header usually means that a fence is missing. Ignoring it would lose the chunk's code.
-fn Reader.refuse_header(self, at: Int, text: Str) {
-  if parse_header(text) is not none { fail @invalid(at, :misplaced_header) }
+// Returns none if the block is never closed.
+fn Reader.find_block(self, take fence: Fence, opening: Size) -> Block? {
+  claim if result is some(block) { ends_at(@lines, old fence, opening, block.closing) }
+
+  start = opening + 1
+  closing = start + try @lines[start..].find_where(line => fence.is_closed_by(line))
+  blanks = @lines[start..closing].find_where(line => not line.is_blank()) else (closing - start)
+  first = start + blanks
+  kind: BlockKind = if first < closing and parse_header(@lines[first]) is some(header) {
+    :chunk(header)
+  } else if fence.is_example() {
+    :example
+  } else {
+    :illustration
+  }
+
+  Block { fence, kind, opening, first, closing }
 }
 
-// If a block has no header, then a label above it was meant as one, and so was one in quotes on its
-// fence. Ignoring either would lose the code.
-fn Reader.refuse_label(self, fence: Fence, opening: Size) {
-  if fence.is_example() { return }
-  if @label_above(opening) is some(at) { fail @invalid(at, :misplaced_header) }
-  if has_header_in_quotes(@lines[opening]) { fail @invalid(opening, :misplaced_header) }
+fn fault_in_name(name: Str) -> Reason? {
+  if name.size > max_name_bytes { return :name_too_long(max_name_bytes) }
+  path = try path_in(name)
+  if is_safe_path(path) { none } else { :unsafe_path(path) }
+}
+
+// Whether a block that has no header begins with something that was meant as one. An example may
+// begin with a line that only ends with a header.
+fn Reader.has_mistyped_header(self, block: Block) -> Bool {
+  spec has_more = any at in block.first + 1..block.closing { not @lines[at].is_blank() }
+
+  claim if block.first < block.closing and not result {
+    not resembles_header(@lines[block.first])
+      and not (lacks_operator(@lines[block.first]) and has_more)
+  }
+
+  claim if block.first < block.closing and not result and block.kind is not :example {
+    not ends_with_header(@lines[block.first]) and not ends_with_template_header(@lines[block.first])
+  }
+
+  if block.first >= block.closing { return false }
+  line = @lines[block.first]
+  has_code = @lines[block.first + 1..block.closing].any(later => not later.is_blank())
+  if resembles_header(line) or (lacks_operator(line) and has_code) { return true }
+  block.kind is not :example and (ends_with_header(line) or ends_with_template_header(line))
+}
+
+// Returns the position of a header that's below the block's first line, unless it's in an example.
+fn Reader.late_header(self, block: Block) -> Int? {
+  claim if result is none and block.kind is not :example {
+    every at in block.first + 1..block.closing { parse_header(@lines[at]) is none }
+  }
+
+  if block.kind is :example { return none }
+  for at in block.first + 1..block.closing {
+    if parse_header(@lines[at]) is not none { return at }
+  }
+
+  none
+}
+
+fn Reader.is_interrupted(self, block: Block) -> Bool {
+  @lines[block.opening + 1..block.closing].any(line => block.fence.is_interrupted_by(line))
 }
 
 fn Reader.label_above(self, opening: Size) -> Int? {
@@ -232,6 +254,34 @@ fn Reader.label_above(self, opening: Size) -> Int? {
 }
 
 fn is_label(line: Str) -> Bool { is_header_in_backticks(line) and parse_marker(line) is none }
+
+// Returns none if the block isn't a chunk.
+fn Reader.read_piece(self, take block: Block) -> Piece? {
+  spec given = old block
+
+  claim (result is not none) == (given.kind is :chunk(_))
+  claim if result is some(piece)
+      and given.kind is :chunk(header)
+      and given.first < given.closing < @lines.size
+      and parse_header(@lines[given.first]) == header {
+    piece.place.line == given.first + 1
+      and piece.place.line + piece.lines.size == given.closing
+      and has_lines_of_block(piece, @name, @lines, given.fence)
+  }
+
+  Block { fence, kind, first, closing, .. } = take block
+  :chunk(header) = take kind else return none
+  var lines = List<Line>()
+  for at in first + 1..closing {
+    // Each line so far was read as it's written.
+    invariant lines.size == at - first - 1
+    invariant every i, line in lines { is_line_at(line, @name, @lines, fence, first + 1 + i) }
+
+    lines.push(Line { place: @place(at), content: parse_content(fence.without_margin(@lines[at])) })
+  }
+
+  Piece { name: take header.name, operator: header.operator, place: @place(first), lines }
+}
 
 fn Reader.place(self, at: Int) -> Place { Place { document: @name, line: at + 1 } }
 
@@ -323,9 +373,10 @@ spec fn is_meant_as_header(lines: [Str], fence: Fence, start: Int, end: Int, at:
   }
 }
 
-spec fn has_labeled_blocks(entries: [Entry], lines: [Str], count: Int) -> Bool {
+// Each block that was meant as a chunk, and opens among the first `count` lines, is a piece.
+spec fn has_meant_chunks(entries: [Entry], lines: [Str], count: Int) -> Bool {
   every opening in 0..count {
-    if opening_before(lines, opening) is none and is_labeled(lines, opening) {
+    if opening_before(lines, opening) is none and is_meant_as_chunk(lines, opening) {
       any entry in entries {
         entry is :piece(piece) and opening_before(lines, piece.place.line - 1) == opening
       }
@@ -334,7 +385,7 @@ spec fn has_labeled_blocks(entries: [Entry], lines: [Str], count: Int) -> Bool {
 }
 
 // Whether the line is a fence, not for Markdown, that has a header in quotes or is below a label.
-spec fn is_labeled(lines: [Str], opening: Int) -> Bool {
+spec fn is_meant_as_chunk(lines: [Str], opening: Int) -> Bool {
   0 <= opening < lines.size
     and parse_fence(lines[opening]) is some(fence)
     and fence.language != "markdown"
