@@ -1,21 +1,17 @@
 // Two roots clash if some disk can't hold both of their files.
 import random
 import tangle { Document }
+import ./helpers { block, document_of, refusal_message }
 
 // Each header gets a block of four lines, so they're on lines 2, 6, 10 and so on.
-fn document_of(headers: [Text]) -> Document {
-  Document { name: "d.md", text: headers.map(header => "```\n{header}\nx\n```\n").join("") }
+fn headed(headers: [Text]) -> Document {
+  document_of(headers.map(header => block("{header}\nx")).join(""))
 }
 
-fn defining(paths: [Str]) -> Document { document_of(paths.map(path => "<<file: {path}>>=")) }
+fn defining(paths: [Str]) -> Document { headed(paths.map(path => "<<file: {path}>>=")) }
 
 fn paths_in(document: Document) -> List<Text> {
   tangle.parse([document]).latest().files().map(file => file.path)
-}
-
-fn refusal(documents: [Document]) -> Text? {
-  _ = tangle.parse(documents) catch e { return "{e}" }
-  none
 }
 
 fn clash(place: Str, path: Str, other: Str, first: Str) -> Text {
@@ -25,7 +21,7 @@ fn clash(place: Str, path: Str, other: Str, first: Str) -> Text {
 test "two roots can't name one file, or a file and its folder" {
   (earlier, later) =
     each(("Makefile", "makefile"), ("a", "a/b"), ("A/b/c", "a"), ("a.", "a"), ("a /b", "a/b"))
-  expect refusal([defining([earlier, later])]) == clash("d.md:6", later, earlier, "d.md:2")
+  expect refusal_message([defining([earlier, later])]) == clash("d.md:6", later, earlier, "d.md:2")
 }
 
 test "roots that only look alike keep their paths" {
@@ -35,20 +31,20 @@ test "roots that only look alike keep their paths" {
 }
 
 test "a root doesn't clash with itself" {
-  expect paths_in(document_of(["<<file: A>>=", "<<file:A>>+=", "<< file: A >>:="])) == ["A"]
+  expect paths_in(headed(["<<file: A>>=", "<<file:A>>+=", "<< file: A >>:="])) == ["A"]
 }
 
 test "roots clash across steps and documents" {
   one = Document { name: "one.md", text: "<!-- step: one -->\n```\n<<file: lib>>=\n```\n" }
   two = Document { name: "two.md", text: "<!-- step: two -->\n```\n<<file: lib/x.c>>=\n```\n" }
-  expect refusal([one, two]) == clash("two.md:3", "lib/x.c", "lib", "one.md:3")
+  expect refusal_message([one, two]) == clash("two.md:3", "lib/x.c", "lib", "one.md:3")
 }
 
 test "a clash is only reported in a book that has no other fault" {
-  expect refusal([defining(["m", "M"])]) == clash("d.md:6", "M", "m", "d.md:2")
+  expect refusal_message([defining(["m", "M"])]) == clash("d.md:6", "M", "m", "d.md:2")
 
-  text = "```\n<<file: m>>=\nx\n```\n```\n<<file: M>>=\ny\n```\n```\n<<a>>+=\nz\n```\n"
-  expect refusal([Document { name: "d.md", text }])
+  text = block("<<file: m>>=\nx") + block("<<file: M>>=\ny") + block("<<a>>+=\nz")
+  expect refusal_message([document_of(text)])
     == "d.md:10: <<a>> is added to, but isn't defined in this step or an earlier one"
 }
 
@@ -94,11 +90,11 @@ test "a random book is refused just if two of its roots clash, and at the first 
 
     // Each root is added to before it's defined, so its first header isn't its definition.
     roots = Set.of(paths).keys()
-    document = document_of(
+    document = headed(
       paths.map(path => "<<file: {path}>>+=") + roots.reversed().map(path => "<<file: {path}>>=")
     )
 
-    expect refusal([document]) == first_clash(paths)
+    expect refusal_message([document]) == first_clash(paths)
     if first_clash(paths) is none {
       expect paths_in(document) == roots
       accepted += 1

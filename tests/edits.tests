@@ -1,5 +1,6 @@
 // Carries edits in built files back to small books.
 import tangle { Document, EditedFile, Revision, TooLarge, Undefined, Version }
+import ./helpers { block, book_of, document_of, text_of, text_with }
 
 const steps: List<Text> = [
   "<!-- step: one -->", "```py", "<<file: m.py>>=", "def f():", "    <<body>>", "f()", "```",
@@ -11,22 +12,12 @@ const built = "def f():\n    a\n    \n    b\n    c\nf()\n"
 const built_at_one = "def f():\n    a\n    \n    b\nf()\n"
 const unchanged = Revision { documents: [], step: none }
 
-fn joined(lines: [Text]) -> Text { lines.map(line => "{line}\n").join("") }
-fn book_of(text: Str) -> tangle.Book { tangle.parse([Document { name: "d.md", text }]) }
-fn latest() -> Version { book_of(joined(steps)).latest() }
-fn at_one() -> Version { book_of(joined(steps)).at_step("one") }
+fn latest() -> Version { book_of(text_of(steps)).latest() }
+fn at_one() -> Version { book_of(text_of(steps)).at_step("one") }
 fn file(path: Str, text: Str) -> EditedFile { EditedFile { path, text } }
-fn block(text: Str) -> Text { "```\n{text}\n```\n" }
 
 fn revision(text: Str, step: Text?) -> Revision {
-  Revision { documents: [Document { name: "d.md", text }], step }
-}
-
-// Returns the lines of `steps`, with each of the numbered ones changed to some text.
-fn steps_with(changes: [(Int, Str)]) -> Text {
-  var texts = steps.map(line => "{line}\n")
-  for (number, text) in changes { texts[number - 1] = text }
-  texts.join("")
+  Revision { documents: [document_of(text)], step }
 }
 
 test "unedited files change nothing" {
@@ -38,22 +29,22 @@ test "unedited files change nothing" {
 
 test "a changed line replaces its source, and belongs to that block's step" {
   expect latest().carry_back([file("m.py", built.replace("    a", "    a2"))])
-    == revision(steps_with([(10, "a2\n")]), "one")
+    == revision(text_with(steps, [(10, "a2\n")]), "one")
   expect latest().carry_back([file("m.py", built.replace("    c", "    c2\n      d"))])
-    == revision(steps_with([(17, "c2\n  d\n")]), "two")
+    == revision(text_with(steps, [(17, "c2\n  d\n")]), "two")
   expect latest().carry_back([file("m.py", built.replace("    b\n    c", "    b2"))])
-    == revision(steps_with([(12, "b2\n"), (17, "")]), "one")
+    == revision(text_with(steps, [(12, "b2\n"), (17, "")]), "one")
 }
 
 test "new lines go below the header at the top, and below a reference if they lack its indentation" {
   text = "# top\ndef f():\n    a\n\n    b\n    c\n    d\ng()\nf()\n"
-  expected = steps_with([(3, "<<file: m.py>>=\n# top\n"), (5, "    <<body>>\n    d\ng()\n")])
+  expected = text_with(steps, [(3, "<<file: m.py>>=\n# top\n"), (5, "    <<body>>\n    d\ng()\n")])
   expect latest().carry_back([file("m.py", text)]) == revision(expected, "one")
 }
 
 test "a line that's added to an earlier step comes before later additions" {
   result = at_one().carry_back([file("m.py", built_at_one.replace("    b", "    b\n    d"))])
-  expect result == revision(steps_with([(12, "b\nd\n")]), "one")
+  expect result == revision(text_with(steps, [(12, "b\nd\n")]), "one")
   expect tangle.parse(result.documents).latest().files()[0].text
     == built.replace("    b", "    b\n    d")
 }
@@ -66,7 +57,7 @@ test "a line that lacks its indentation is refused, unless it's added at its chu
   expect latest()
     .carry_back([file("m.py", built.replace("    b", "    b\nx"))]) fails :missing_indent("m.py", 5)
   expect at_one().carry_back([file("m.py", built_at_one.replace("    b", "    b\nx"))])
-    == revision(steps_with([(5, "    <<body>>\nx\n")]), "one")
+    == revision(text_with(steps, [(5, "    <<body>>\nx\n")]), "one")
 }
 
 test "an unknown path, a repeated one and a CR alone are refused" {
@@ -88,7 +79,7 @@ test "paths and CRs are checked in the order handed in, and before any line is p
 }
 
 test "a later step's file is unknown in an earlier one" {
-  version = book_of(joined(steps) + block("<<file: n.py>>=")).at_step("one")
+  version = book_of(text_of(steps) + block("<<file: n.py>>=")).at_step("one")
   expect version.carry_back([file("n.py", "")]) fails :unknown_path("n.py")
 }
 
@@ -138,8 +129,8 @@ test "max_bytes limits the files as they were built, and not as they're edited" 
 }
 
 test "only the documents that change are returned, and a second time none are" {
-  one = Document { name: "one.md", text: joined(steps[..13]) }
-  two = Document { name: "two.md", text: joined(steps[13..]) }
+  one = Document { name: "one.md", text: text_of(steps[..13]) }
+  two = Document { name: "two.md", text: text_of(steps[13..]) }
   edited = [file("m.py", built.replace("    c", "    c2"))]
   result = tangle.parse([one, two]).latest().carry_back(edited)
   revised = Document { name: "two.md", text: "<!-- step: two -->\n```py\n<<body>>+=\nc2\n```\n" }

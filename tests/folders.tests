@@ -1,7 +1,6 @@
 // Builds a folder for each step of some small books.
-import tangle {
-  Book, Circle, Document, EditedFile, FailedStep, File, Place, Reference, TooLarge, Undefined,
-}
+import tangle { Circle, EditedFile, FailedStep, File, Place, Reference, TooLarge, Undefined }
+import ./helpers { block, book_of, marker, text_of, text_with }
 
 const lines: List<Text> = [
   "<!-- step: one -->",
@@ -24,18 +23,8 @@ const lines: List<Text> = [
   "```",
 ]
 
-fn book_of(text: Str) -> Book { tangle.parse([Document { name: "d.md", text }]) }
 fn place(line: Int) -> Place { Place { document: "d.md", line } }
-fn block(text: Str) -> Text { "```\n{text}\n```\n" }
-fn marker(name: Str) -> Text { "<!-- step: {name} -->\n" }
 fn paths_in(text: Str) -> List<Text> { book_of(text).step_files().map(file => file.path) }
-
-// Returns the text of `lines`, with each of the numbered ones changed.
-fn text_with(changes: [(Int, Str)]) -> Text {
-  var changed = copy lines
-  for (number, line) in changes { changed[number - 1] = line }
-  changed.map(line => "{line}\n").join("")
-}
 
 fn file(path: Str, text: Str, source_lines: [Int]) -> File {
   File { path, text, sources: source_lines.map(line => place(line)) }
@@ -51,7 +40,7 @@ fn failure_of(text: Str, max_bytes: Size = 100) -> FailedStep {
 }
 
 test "each step has a folder, with the files of its version" {
-  expect book_of(text_with([])).step_files() == [
+  expect book_of(text_of(lines)).step_files() == [
     file("one/m.py", "a\n", [8]),
     file("two/m.py", "a\nb\n", [8, 13]),
     file("two/lib/u.py", "u\n", [17]),
@@ -59,15 +48,15 @@ test "each step has a folder, with the files of its version" {
 }
 
 test "max_bytes limits all the folders together, and the step that passes it fails" {
-  book = book_of(text_with([]))
+  book = book_of(text_of(lines))
   expect book.step_files(max_bytes: 8) == book.step_files()
-  expect failure_of(text_with([]), 7) == too_large("two", 7)
-  expect failure_of(text_with([]), 2) == too_large("two", 2)
-  expect failure_of(text_with([]), 1) == too_large("one", 1)
+  expect failure_of(text_of(lines), 7) == too_large("two", 7)
+  expect failure_of(text_of(lines), 2) == too_large("two", 2)
+  expect failure_of(text_of(lines), 1) == too_large("one", 1)
 }
 
 test "a step with no roots adds nothing, and one that changes nothing has every file" {
-  expect book_of(marker("intro") + text_with([]) + marker("three")).step_files() == [
+  expect book_of(marker("intro") + text_of(lines) + marker("three")).step_files() == [
     file("one/m.py", "a\n", [9]),
     file("two/m.py", "a\nb\n", [9, 14]),
     file("two/lib/u.py", "u\n", [18]),
@@ -77,12 +66,12 @@ test "a step with no roots adds nothing, and one that changes nothing has every 
 }
 
 test "a folder has its step's name as the book lists it" {
-  expect paths_in(text_with([(10, "<!-- step:  Read   input -->")]))
+  expect paths_in(text_with(lines, [(10, "<!-- step:  Read   input -->\n")]))
     == ["one/m.py", "Read input/m.py", "Read input/lib/u.py"]
 }
 
 test "a step with a gap fails, unless the caller accepts that" {
-  text = text_with([(8, "<<later>>")]) + block("<<later>>=\nz")
+  text = text_with(lines, [(8, "<<later>>\n")]) + block("<<later>>=\nz")
   references = [Reference { parent: "body", name: "later", place: place(8) }]
   expect failure_of(text, each(0, 100))
     == FailedStep { step: "one", reason: :undefined(Undefined { references }) }
@@ -94,24 +83,24 @@ test "a step with a gap fails, unless the caller accepts that" {
 }
 
 test "a step with a circle fails, unless an earlier one does" {
-  text = text_with([(13, "<<body>>")])
+  text = text_with(lines, [(13, "<<body>>\n")])
   references = [Reference { parent: "body", name: "body", place: place(13) }]
   expect failure_of(text) == FailedStep { step: "two", reason: :circle(Circle { references }) }
   expect failure_of(text, 1) == too_large("one", 1)
 }
 
 test "what comes before every marker has no folder of its own" {
-  expect paths_in(text_with([(1, "")])) == ["two/m.py", "two/lib/u.py"]
+  expect paths_in(text_with(lines, [(1, "\n")])) == ["two/m.py", "two/lib/u.py"]
 
-  book = book_of(text_with([(1, ""), (10, "")]))
+  book = book_of(text_with(lines, [(1, "\n"), (10, "\n")]))
   expect book.step_files().is_empty()
   expect book.latest().files().map(built => built.path) == ["m.py", "lib/u.py"]
 }
 
 test "carrying back takes a root's own path, without its step's folder" {
-  version = book_of(text_with([])).at_step("one")
+  version = book_of(text_of(lines)).at_step("one")
   expect version.carry_back([EditedFile { path: "m.py", text: "c\n" }]).documents[0].text
-    == text_with([(8, "c")])
+    == text_with(lines, [(8, "c\n")])
   expect version.carry_back([EditedFile { path: "one/m.py", text: "c\n" }]) fails :unknown_path(
     "one/m.py"
   )
@@ -119,7 +108,7 @@ test "carrying back takes a root's own path, without its step's folder" {
 
 test "a step's name can't lead out of the build folder, or be another spelling of a path" {
   name = each("..", "../x", "a/../..", "/etc", "..\\x", "C:", "1: a", ".", ". .", "a/", "a\u{0}")
-  text = text_with([(10, marker(name).trim())])
+  text = text_with(lines, [(10, marker(name))])
   expect failure_of(text) == FailedStep { step: name, reason: :unsafe_path("{name}/m.py") }
 
   // Only its folder is refused, and only once the step has been built.
@@ -128,7 +117,7 @@ test "a step's name can't lead out of the build folder, or be another spelling o
 }
 
 test "a step with no roots may have any name" {
-  expect paths_in(marker("..") + text_with([])) == paths_in(text_with([]))
+  expect paths_in(marker("..") + text_of(lines)) == paths_in(text_of(lines))
 }
 
 test "an unusual name is kept as it is, if its paths are plain" {
@@ -167,20 +156,20 @@ test "steps whose names look alike are accepted, if their files don't clash" {
 }
 
 test "a clash is reported before a later step's fault, and after its own step's failure to build" {
-  text = text_with([(10, "<!-- step: One -->")])
+  text = text_with(lines, [(10, "<!-- step: One -->\n")])
   expect failure_of(text + marker("three") + block("<<body>>+=\n<<body>>")).step == "One"
   expect failure_of(text, 7) == too_large("One", 7)
 }
 
 test "each failure says which step failed, and why" {
-  expect "{failure_of(text_with([(13, "<<body>>")]))}"
+  expect "{failure_of(text_with(lines, [(13, "<<body>>\n")]))}"
     == "at the step \"two\", chunks include each other: <<body>> includes <<body>> at d.md:13"
-  expect "{failure_of(text_with([(8, "<<x>>")]))}"
+  expect "{failure_of(text_with(lines, [(8, "<<x>>\n")]))}"
     == "at the step \"one\", some chunks aren't defined: <<body>> includes <<x>> at d.md:8"
-  expect "{failure_of(text_with([]), 7)}"
+  expect "{failure_of(text_of(lines), 7)}"
     == "at the step \"two\", the files would be larger than max_bytes, which is 7"
-  expect "{failure_of(text_with([(1, "<!-- step: .. -->")]))}"
+  expect "{failure_of(text_with(lines, [(1, "<!-- step: .. -->\n")]))}"
     == "at the step \"..\", \"../m.py\" isn't a plain relative path, so the step needs another name"
-  expect "{failure_of(text_with([(1, "<!-- step: Two -->")]))}"
+  expect "{failure_of(text_with(lines, [(1, "<!-- step: Two -->\n")]))}"
     == "at the step \"two\", \"two/m.py\" clashes with \"Two/m.py\", since some disks can't hold both"
 }

@@ -1,5 +1,6 @@
 // Tries documents that nobody would mean to write.
-import tangle { Document, File, InvalidDocument, Place }
+import tangle { File, InvalidDocument, Place }
+import ./helpers { book_of }
 
 table Scrap        | text: Str {
   fence            | "```"
@@ -20,9 +21,7 @@ table Scrap        | text: Str {
 
 fn joined(scraps: [Scrap]) -> Text { scraps.map(scrap => "{scrap.text}\n").join("") }
 
-fn files_of(text: Str) -> List<File> {
-  tangle.parse([Document { name: "a.md", text }]).latest().files(:leave_out)
-}
+fn files_of(text: Str) -> List<File> { book_of(text).latest().files(:leave_out) }
 
 test "any text is built or refused" (before: List<Scrap>, text: Text, after: List<Scrap>) {
   _ = files_of(joined(before) + text + joined(after)) catch e {
@@ -45,7 +44,7 @@ test "an output line ends with the text of its source" (scraps: List<Scrap>) {
 test "nothing in a later step changes an earlier one" (scraps: List<Scrap>) {
   earlier = "<!-- step: a -->\n" + joined([:whole_root, :whole_definition])
   text = earlier + joined([:marker]) + joined(scraps)
-  book = tangle.parse([Document { name: "a.md", text }]) catch _ { return }
+  book = book_of(text) catch _ { return }
   expect book.at_step("a").files() == files_of(earlier)
 }
 
@@ -56,6 +55,6 @@ test "whichever lines end with CR alone, the document is refused at the first" {
   end = each(first + 1..=lines.size)
   mixed =
     List.filled_by(lines.size, at => "{lines[at]}{if first <= at < end { "\r" } else { "\n" }}")
-  place = Place { document: "a.md", line: first + 1 }
+  place = Place { document: "d.md", line: first + 1 }
   expect files_of(mixed.join("")) fails InvalidDocument { place, reason: :lone_cr }
 }

@@ -1,18 +1,13 @@
 // Prose can mention a marker at the start of a span of code. Anywhere else, one is refused.
 import random
-import tangle { Book, Document }
+import ./helpers { book_of, refusal }
 import ./model { pick }
-
-fn parse(text: Str) -> Book { tangle.parse([Document { name: "d.md", text }]) }
 
 // Returns the line whose marker is refused, if any.
 fn refused_line(text: Str) -> Int? {
-  _ = parse(text) catch e {
-    expect e.reason is :malformed_step
-    return e.place.line
-  }
-
-  none
+  (line, reason) = try refusal(text)
+  expect reason is :malformed_step
+  line
 }
 
 test "a marker can be mentioned after a span that wraps, or a backtick that opens none" {
@@ -22,7 +17,7 @@ test "a marker can be mentioned after a span that wraps, or a backtick that open
     "- the ` key\n- write `<!-- step: name -->`\n",
   )
 
-  expect parse(text).steps() == []
+  expect book_of(text).steps() == []
 }
 
 test "a marker right after a span that wraps is refused" {
@@ -30,7 +25,7 @@ test "a marker right after a span that wraps is refused" {
 }
 
 test "a marker on a line to itself begins a step, even between backticks" {
-  expect parse("Run `make\n<!-- step: two -->\nall`.\n").steps() == ["two"]
+  expect book_of("Run `make\n<!-- step: two -->\nall`.\n").steps() == ["two"]
 }
 
 test "a line that's a mistyped marker by itself is refused, even further on in a span" {

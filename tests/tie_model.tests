@@ -1,6 +1,7 @@
 // The rule for ties, as README.md words it. This tries every diff, so the files have to be short.
 import random
 import ../editing/changes { Change, Changes, NewLine, find_changes }
+import ./helpers { text_of }
 
 // The old lines old_start..old_end give way to the new ones new_start..new_end. Either may be none.
 data Gap { old_start: Int, old_end: Int, new_start: Int, new_end: Int }
@@ -65,8 +66,6 @@ pub fn allowed_changes(before: [Text], after: [Text], borders: [Bool]) -> List<C
   best = diffs.map(gaps => rank(gaps, borders)).min() else panic("there's always a diff")
   diffs.filter(gaps => rank(gaps, borders) == best).map(gaps => changes_of(gaps, after))
 }
-
-fn text_of(lines: [Text]) -> Text { lines.map(line => "{line}\n").join("") }
 
 test "the diff is one that the rule allows, wherever the borders are" {
   set_time_limit(120s)

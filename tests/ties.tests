@@ -1,43 +1,42 @@
 // Where two diffs are equally short, the borders between blocks decide where an edit lands.
-import tangle { Document, EditedFile }
-
-fn block(header: Str, code: Str) -> Text { "```\n{header}\n{code}```\n" }
+import tangle { EditedFile }
+import ./helpers { block, book_of, document_of, marker }
 
 // The step two replaces the chunk s. If that's shared, the root n has a copy that isn't edited.
 fn book(root: Str, chunk: Str, is_shared: Bool = false) -> Text {
-  "<!-- step: one -->\n"
-    + block("<<file: m>>=", root)
-    + block("<<s>>=", chunk)
-    + (if is_shared { block("<<file: n>>=", "<<s>>\n") } else { "" })
-    + "<!-- step: two -->\n"
-    + block("<<s>>:=", "later\n")
+  marker("one")
+    + block("<<file: m>>=\n{root}")
+    + block("<<s>>=\n{chunk}")
+    + (if is_shared { block("<<file: n>>=\n<<s>>") } else { "" })
+    + marker("two")
+    + block("<<s>>:=\nlater")
 }
 
 // The first step defines the root m, and each later one adds to it.
 fn steps(blocks: [Str]) -> Text {
   List
     .filled_by(blocks.size, at => {
-      "<!-- step: {at} -->\n"
-        + block(if at == 0 { "<<file: m>>=" } else { "<<file: m>>+=" }, blocks[at])
+      marker("{at}") + block("<<file: m>>{if at == 0 { "=" } else { "+=" }}\n{blocks[at]}")
     })
     .join("")
 }
-
-fn parse(text: Str) -> tangle.Book { tangle.parse([Document { name: "d.md", text }]) }
 
 fn carried(version: tangle.Version, text: Str) -> Text {
   version.carry_back([EditedFile { path: "m", text }]).documents[0].text
 }
 
-fn edit_one(text: Str, edited: Str) -> Text { carried(parse(text).at_step("one"), edited) }
-fn edit_steps(blocks: [Str], edited: Str) -> Text { carried(parse(steps(blocks)).latest(), edited) }
+fn edit_one(text: Str, edited: Str) -> Text { carried(book_of(text).at_step("one"), edited) }
+
+fn edit_steps(blocks: [Str], edited: Str) -> Text {
+  carried(book_of(steps(blocks)).latest(), edited)
+}
 
 test "a function that's added above a chunk stays out of it, though both begin alike" {
   is_shared = each(false, true)
   (old_one, new_one) = ("@cache\ndef old(): pass\n", "@cache\ndef new(): pass\n")
   result = edit_one(book("import x\n<<s>>\n", old_one, is_shared), "import x\n{new_one}{old_one}")
   expect result == book("import x\n{new_one}<<s>>\n", old_one, is_shared)
-  expect parse(result).at_step("two").files()[0].text == "import x\n{new_one}later\n"
+  expect book_of(result).at_step("two").files()[0].text == "import x\n{new_one}later\n"
 }
 
 test "deleting that function again restores the document" {
@@ -80,10 +79,10 @@ test "a replacement wins over adding a line and deleting an equal neighbor" {
 }
 
 test "where the rule leaves a choice, earlier lines are kept, and the change comes later" {
-  start = "<!-- step: one -->\n" + block("<<file: m>>=", "x\n") + "<!-- step: two -->\n"
-  version = parse(start + block("<<file: m>>+=", "x\n")).latest()
+  start = marker("one") + block("<<file: m>>=\nx") + marker("two")
+  version = book_of(start + block("<<file: m>>+=\nx")).latest()
   (edited, code) = each(("x\n", ""), ("x\nx\nx\n", "x\nx\n"))
-  revised = Document { name: "d.md", text: start + block("<<file: m>>+=", code) }
+  revised = document_of(start + block("<<file: m>>+=\n{code}"))
   expect version.carry_back([EditedFile { path: "m", text: edited }])
     == tangle.Revision { documents: [revised], step: "two" }
 }

@@ -1,5 +1,6 @@
 // Makes every slip of one key in the notation. None may lose code without a word.
-import tangle { Document, InvalidDocument }
+import tangle { InvalidDocument }
+import ./helpers { book_of }
 
 const keys: Str = "<>+:=-!,.;_ \tx1é\u{a0}—"
 
@@ -25,7 +26,7 @@ fn slips_in(text: Str) -> List<Text> {
 
 // Whether the line "needle" is in a file, or else the author is told that something's wrong.
 fn is_built_or_reported(text: Str) -> Bool {
-  version = tangle.parse([Document { name: "a.md", text }]).latest() catch _ { return true }
+  version = book_of(text).latest() catch _ { return true }
   not version.unused().is_empty() or version.files().any(file => file.text.contains("needle"))
 }
 
@@ -45,7 +46,7 @@ test "no slip in a header loses the block's code" {
 // Whether the document is refused, or else the block after the marker stays out of the step before.
 fn ends_the_step(marker: Str) -> Bool {
   text = "<!-- step: one -->\n```\n<<file: f>>=\n```\n{marker}\n```\n<<file: f>>+=\nlater\n```\n"
-  book = tangle.parse([Document { name: "a.md", text }]) catch _ { return true }
+  book = book_of(text) catch _ { return true }
   book.at_step("one").files()[0].text == ""
 }
 
@@ -80,10 +81,10 @@ test "a document is refused if any of its blocks has lost its closing fence" {
   start = "```\n<<a>>=\n```\n"
   block = each(Block.all).text
   rest = "\n<!-- step: two -->\n{each(Block.all).text}\n{each(Block.all).text}\n"
-  expect tangle.parse([Document { name: "a.md", text: start + block + rest }]) succeeds
+  expect book_of(start + block + rest) succeeds
 
   text = start + block.cut_last('\n').0 + rest
-  expect tangle.parse([Document { name: "a.md", text }]) fails InvalidDocument { .. }
+  expect book_of(text) fails InvalidDocument { .. }
 }
 
 test "a header that has only markup around it is never taken for prose" {
@@ -118,7 +119,7 @@ test "no space that can't be seen changes what a line of notation means" {
     for at in 0..template.size {
       if template[at] != '.' { continue }
       text = "{template[..at]}{space}{template[at + 1..]}".replace(".", "").replace("~", space)
-      files = tangle.parse([Document { name: "a.md", text }]).at_step("one").files()
+      files = book_of(text).at_step("one").files()
       expect files.map(file => "{file.path}={file.text}") == ["f={space}x\n{space}<<a>>\n"]
     }
   }
