@@ -1,10 +1,11 @@
-// Compares carrying back with a slow, plain model, on random edits to random books. For short files
-// it tries each diff that the rule for ties allows. For the others it takes the package's diff.
+// Compares carrying back with a slow, plain model, on random edits to random books. It takes the
+// package's diff as given, and tie_model.tests checks that.
 import random
 import tangle { Document, EditedFile, Place, RefusedEdit, Revision, Version }
 import ../editing/changes { Changes, NewLine, find_changes }
-import ./model { Block, Line, Sample, lines_of, pick, random_sample }
-import ./tie_model { allowed_changes }
+import ./helpers { text_of }
+import ./model { lines_of }
+import ./random_books { Block, Sample, pick, random_sample }
 
 // One copy of a chunk in a file. A root's own copy has no reference.
 data Instance { name: Text, path: Text, indent: Text, reference: Place?, edits: List<Edit> = [] }
@@ -13,9 +14,9 @@ data Instance { name: Text, path: Text, indent: Text, reference: Place?, edits: 
 data Edit { place: Place, code: Text? }
 
 // A built line, with the numbers of the copies that it's in, from the root's inward.
-data Output { text: Text, place: Place, trail: List<Int> }
+pub data Output { text: Text, place: Place, trail: List<Int> }
 
-data Model {
+pub data Model {
   blocks: List<Block>,
   copies: List<Instance> = [],
   files: Map<Text, List<Output>> = Map(),
@@ -27,7 +28,7 @@ const typed: List<Text> = [
   "<!-- step: 1 -->",
 ]
 
-fn model_of(blocks: [Block]) -> Model {
+pub fn model_of(blocks: [Block]) -> Model {
   var model = Model { blocks }
   for name in Set.of(blocks.map(block => block.name)) {
     path = name.strip_prefix("file: ") else continue
@@ -52,7 +53,7 @@ fn Model.expand(edit self, instance: Instance, outer: [Int]) {
 }
 
 // The item at n says whether there's a border below the file's first n lines.
-fn Model.borders(self, path: Str) -> List<Bool> {
+pub fn Model.borders(self, path: Str) -> List<Bool> {
   origins = @files[path].map(output => {
     block = @blocks.find_where(each => each.lines.any(line => line.place == output.place))
     (block, copy output.trail)
@@ -175,7 +176,19 @@ fn revised(document: Document, blocks: [Block], edits: [Edit]) -> Document {
   Document { name: document.name, text: texts.join("") }
 }
 
-fn text_of(lines: [Output]) -> Text { lines.map(line => "{line.text}\n").join("") }
+fn built_text(lines: [Output]) -> Text { text_of(lines.map(line => line.text)) }
+
+// Returns the document's text once f has these changes, or none if they're refused.
+pub fn outcome_of(sample: Sample, changes: Changes) -> Text? {
+  var model = model_of(sample.blocks)
+  model.place_file("f", changes)
+  edits = model.compare_copies()
+  if model.faults.is_empty() {
+    revised(sample.documents[0], model.blocks, edits).text
+  } else {
+    none
+  }
+}
 
 // Most edits depend only on a line's source, or the copies of a shared chunk would seldom agree.
 fn random_edits(edit rng: random.Rng, model: Model) -> List<EditedFile> {
@@ -215,12 +228,12 @@ type Outcome = circle | unchanged | revised | revised_shared | missing_indent | 
 fn check_edits(edit rng: random.Rng, sample: Sample, step: Int) -> Outcome {
   version = version_of(sample.documents, sample, step) catch _ { return :circle }
   var model = model_of(sample.blocks.filter(block => block.step <= step))
-  unedited = model.files.map((path, lines) => EditedFile { path, text: text_of(lines) })
+  unedited = model.files.map((path, lines) => EditedFile { path, text: built_text(lines) })
   expect version.carry_back(unedited, :leave_out) == Revision { documents: [], step: none }
 
   edited = random_edits(edit rng, model)
   for file in edited {
-    built = text_of(model.files[file.path])
+    built = built_text(model.files[file.path])
     model.place_file(file.path, find_changes(file.path, built, model.borders(file.path), file.text))
   }
 
@@ -268,80 +281,9 @@ test "random edits to every version of a random book land as the model says" {
   for outcome in Outcome.all { expect outcomes.count(each => each == outcome) >= 50 }
 }
 
-const few_lines: List<Text> = ["x", "x", "y", "z"]
-
-// The root f and the chunk a may have several blocks, and the chunks a and b may be shared.
-fn repetitive_sample(edit rng: random.Rng) -> Sample {
-  names: List<Text> = ["file: f", "a", "b", "undefined"]
-  var blocks = List<Block>(), texts = List<Text>()
-  for number, name in names[..3] {
-    for count in 0..=rng.below(3 - number) {
-      operator = if count == 0 { "=" } else { "+=" }
-      texts.extend(["```c", "<<{name}>>{operator}"])
-      header = Place { document: "a.md", line: texts.size }
-      var lines = List<Line>()
-      for _ in 0..rng.below(4) {
-        is_reference = rng.below(3) == 0
-        text = pick(edit rng, if is_reference { names[number + 1..] } else { few_lines[..] })
-        texts.push(if is_reference { "<<{text}>>" } else { text })
-        lines.push(Line {
-          indent: "",
-          text,
-          is_reference,
-          place: Place { ..header, line: texts.size },
-        })
-      }
-
-      texts.push("```")
-      blocks.push(Block { name, operator, step: 0, header, lines })
-    }
-  }
-
-  Sample { documents: [Document { name: "a.md", text: texts.join("\n") + "\n" }], blocks }
-}
-
-// Returns the document's text once f has these changes, or none if they're refused.
-fn outcome_of(sample: Sample, changes: Changes) -> Text? {
-  var model = model_of(sample.blocks)
-  model.place_file("f", changes)
-  edits = model.compare_copies()
-  if model.faults.is_empty() {
-    revised(sample.documents[0], model.blocks, edits).text
-  } else {
-    none
-  }
-}
-
-test "among many equal lines, edits land by the rule for ties" {
-  set_time_limit(120s)
-  var accepted = 0, refused = 0
-  for seed in 0..3000 {
-    var rng = random.new(u64(seed))
-    sample = repetitive_sample(edit rng)
-    model = model_of(sample.blocks)
-    before = model.files["f"].map(output => output.text)
-    if before.size > 7 { continue }
-
-    after = List.filled_by(rng.below(8), _ => pick(edit rng, few_lines))
-    edited = EditedFile { path: "f", text: after.map(line => "{line}\n").join("") }
-    outcome: Text? = {
-      revision = tangle.parse(sample.documents).latest().carry_back([edited], :leave_out)
-      some(copy (revision.documents.first() else sample.documents[0]).text)
-    } catch RefusedEdit(_) {
-      none
-    }
-
-    allowed = allowed_changes(before, after, model.borders("f"))
-    expect allowed.map(changes => outcome_of(sample, changes)).has(outcome)
-    if outcome is none { refused += 1 } else { accepted += 1 }
-  }
-
-  expect accepted >= 2000 and refused >= 50
-}
-
 test "any text that's handed in is built again, or refused for a CR" (lines: List<Text>) {
   document = Document { name: "a.md", text: "1. ```\n   <<file: f>>=\n   x\n   ```" }
-  text = lines.map(line => "{line}\n").join("")
+  text = text_of(lines)
   version = tangle.parse([document]).latest()
   result = version.carry_back([EditedFile { path: "f", text }]) catch RefusedEdit(refusal) {
     expect refusal is :lone_cr("f", _) and text.replace("\r\n", "").has('\r')

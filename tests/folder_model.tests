@@ -4,7 +4,7 @@ import tangle {
   Book, Circle, Document, FailedStep, File, IfUndefined, StepFault, TooLarge, Undefined,
 }
 import ./clashes { is_at_or_in }
-import ./model { random_sample }
+import ./random_books { random_sample }
 
 // A sample's roots are f and g.
 const plain_names: List<Text> = ["a", "A", "a.", "a/f", "a/b", "A/g/c", "a b"]

@@ -1,7 +1,7 @@
 // Prose can mention a marker at the start of a span of code. Anywhere else, one is refused.
 import random
 import ./helpers { book_of, refusal }
-import ./model { pick }
+import ./random_books { pick }
 
 // Returns the line whose marker is refused, if any.
 fn refused_line(text: Str) -> Int? {

@@ -1,7 +1,10 @@
 // The rule for ties, as README.md words it. This tries every diff, so the files have to be short.
 import random
+import tangle { EditedFile, RefusedEdit }
 import ../editing/changes { Change, Changes, NewLine, find_changes }
+import ./edit_model { model_of, outcome_of }
 import ./helpers { text_of }
+import ./random_books { few_lines, pick, repetitive_sample }
 
 // The old lines old_start..old_end give way to the new ones new_start..new_end. Either may be none.
 data Gap { old_start: Int, old_end: Int, new_start: Int, new_end: Int }
@@ -61,7 +64,7 @@ fn changes_of(gaps: [Gap], after: [Text]) -> Changes {
 }
 
 // Returns the changes of each diff that the rule allows.
-pub fn allowed_changes(before: [Text], after: [Text], borders: [Bool]) -> List<Changes> {
+fn allowed_changes(before: [Text], after: [Text], borders: [Bool]) -> List<Changes> {
   diffs = all_diffs(before, after, 0, 0)
   best = diffs.map(gaps => rank(gaps, borders)).min() else panic("there's always a diff")
   diffs.filter(gaps => rank(gaps, borders) == best).map(gaps => changes_of(gaps, after))
@@ -79,4 +82,31 @@ test "the diff is one that the rule allows, wherever the borders are" {
     expect allowed_changes(before, after, borders)
       .has(find_changes("f", text_of(before), borders, text_of(after)))
   }
+}
+
+test "among many equal lines, edits land by the rule for ties" {
+  set_time_limit(120s)
+  var accepted = 0, refused = 0
+  for seed in 0..3000 {
+    var rng = random.new(u64(seed))
+    sample = repetitive_sample(edit rng)
+    model = model_of(sample.blocks)
+    before = model.files["f"].map(output => output.text)
+    if before.size > 7 { continue }
+
+    after = List.filled_by(rng.below(8), _ => pick(edit rng, few_lines))
+    edited = EditedFile { path: "f", text: text_of(after) }
+    outcome: Text? = {
+      revision = tangle.parse(sample.documents).latest().carry_back([edited], :leave_out)
+      some(copy (revision.documents.first() else sample.documents[0]).text)
+    } catch RefusedEdit(_) {
+      none
+    }
+
+    allowed = allowed_changes(before, after, model.borders("f"))
+    expect allowed.map(changes => outcome_of(sample, changes)).has(outcome)
+    if outcome is none { refused += 1 } else { accepted += 1 }
+  }
+
+  expect accepted >= 2000 and refused >= 50
 }

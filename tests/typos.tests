@@ -1,6 +1,7 @@
 // Makes every slip of one key in the notation. None may lose code without a word.
-import tangle { InvalidDocument }
+import tangle { Document, InvalidDocument }
 import ./helpers { book_of }
+import ./random_books { Mistake, random_sample }
 
 const keys: Str = "<>+:=-!,.;_ \tx1é\u{a0}—"
 
@@ -143,4 +144,32 @@ test "a forgotten operator never loses the code of a chunk whose name has a lett
   name = "{each(parts)}{each(parts)}{each(parts)}{each("b", "b 2", "2: b")}"
   start = "```\n<<file: f>>=\n<<{name}>>\n```\n```\n<<{name}>>=\n```\n"
   expect is_built_or_reported("{start}```\n<<{name}>>\nneedle\n```\n")
+}
+
+fn with_mistake(document: Document, mistake: Mistake) -> Document {
+  if document.name != mistake.place.document { return document }
+  var lines = document.text.lines()
+  lines[mistake.place.line - 1] = mistake.text
+  Document { name: document.name, text: lines.join("\n") }
+}
+
+test "a random book is refused if any header or marker is mistyped, or a closing fence is lost" {
+  set_time_limit(120s)
+  for seed in 0..100 {
+    sample = random_sample(seed)
+    for mistake in sample.mistakes {
+      documents = sample.documents.map(document => with_mistake(document, mistake))
+      if mistake.text.is_empty() {
+        expect tangle.parse(documents) fails InvalidDocument { .. }
+      } else {
+        reason: tangle.Reason = if mistake.text.starts_with("<!") {
+          :malformed_step
+        } else {
+          :malformed_header
+        }
+
+        expect tangle.parse(documents) fails InvalidDocument { place: mistake.place, reason }
+      }
+    }
+  }
 }
