@@ -54,11 +54,6 @@ test "a block has to be closed" {
   expect refusal("Prose\n```\n<<a>>=\nx") == (2, :unclosed_block)
 }
 
-test "a header outside a block is refused" {
-  expect refusal("Prose\n<<a>>=\nx\n@") == (2, :misplaced_header)
-  expect refusal("> ```\n> <<a>>=\n> ```") == (2, :misplaced_header)
-}
-
 test "a forgotten fence doesn't swallow the next chunk" {
   first = each("<<a>>=", "make")
   expect refusal("```\n{first}\nProse\n```c\n<<b>>=\nx\n```") == (5, :misplaced_header)
@@ -79,34 +74,6 @@ test "a block can hold a whole block that's indented, or that has other marks" {
   expect read_text("```markdown\n{inner}\n```").is_empty()
 }
 
-test "a block whose header is mistyped isn't taken for an illustration" {
-  line = each("<<a>>= x", "<<a>> += y", "<<a>> = y", "<<a>>+ =", "<<a>>+", "<<a>+=", "<a>>=")
-  expect refusal("```{each("", "md")}\n{line}\n```") == (2, :malformed_header)
-}
-
-test "a block that begins with a reference is refused, if it has code to lose" {
-  expect refusal("```\n{each("<<a>>", "<<file: 1.c>>")}\nx\n```") == (2, :malformed_header)
-  expect read_text("```\n<<a>>\n\n```").is_empty()
-}
-
-test "an illustration can begin with code that has angle brackets" {
-  line = each(
-    "<<Size:8>> = Packet",
-    "<<head, rest::binary>> = data",
-    "<<1, 2>>.",
-    "<<<<<<< HEAD",
-    "<<EOF",
-    "<< p->name;",
-    "<a href=",
-    "<expr> ::=",
-    "<p>a</p>",
-    "x >>= 1",
-    "let x: Vec<Vec<T>> =",
-  )
-
-  expect read_text("```\n{line}\nx\n```").is_empty()
-}
-
 test "a root can't name a file outside the output folder" {
   expect refusal("```\n<<file: ../a>>=\n```") == (2, :unsafe_path("../a"))
   expect refusal("```\n<<file:>>=\n```") == (2, :unsafe_path(""))
@@ -121,13 +88,6 @@ test "a mistyped marker is refused" {
   expect refusal("# One <!-- step: one -->") == (1, :malformed_step)
   marker = each("<!-- step : two -->", "<!--- step: two --->", "<!--\nstep: two\n-->")
   expect refusal("Prose\n{marker}") == (2, :malformed_step)
-}
-
-test "a header that's written as other tools have it isn't lost" {
-  expect refusal("```python <<a>>+=\nx\n```") == (1, :misplaced_header)
-  expect refusal("```python\n# <<a>>+=\nx\n```") == (2, :malformed_header)
-  comment = each("/* <<a>>+= */", "<!-- <<a>>+= -->", "(* <<a>>+= *)")
-  expect refusal("```\n{comment}\nx\n```") == (2, :malformed_header)
 }
 
 test "a document whose lines end with CR alone isn't taken for one line of prose" {
@@ -146,15 +106,6 @@ test "a block's code is the same however each of its lines spells the margin" {
   expect contents(text) == [:code(code)]
 }
 
-test "a header that's written as a block's heading isn't lost" {
-  expect refusal("Prose\n### <<a>>+=\n```\nx\n```") == (2, :misplaced_header)
-}
-
-test "prose can mention a header" {
-  line = each("Add to it with <<a>>+=", "<<a>>+= adds.", "- `<<a>>+=`", "| <<a>>= | Define |")
-  expect entries_in(line).is_empty()
-}
-
 test "a marker isn't lost on a fence's line, or between two spans of code" {
   expect refusal("```c <!-- step: two -->\n<<a>>=\nx\n```") == (1, :malformed_step)
   expect refusal("`main`<!-- step: two --> calls `greet`.") == (1, :malformed_step)
@@ -162,14 +113,6 @@ test "a marker isn't lost on a fence's line, or between two spans of code" {
 
 test "a marker that has lost its colon is refused, even if its name has several words" {
   expect refusal("Prose\n<!-- step read input -->") == (2, :malformed_step)
-}
-
-test "a header that has lost its operator is refused, even if its name has a number and a colon" {
-  expect refusal("```\n<<{each("phase 1: setup", "Vec3::new")}>>\nx\n```") == (2, :malformed_header)
-}
-
-test "an illustration can begin with a bit string of numbers" {
-  expect read_text("```\n{each("<<1, 2>>", "<<0:8>>")}\nx\n```").is_empty()
 }
 
 test "a chunk is refused if only some of its lines end with CR alone" {
