@@ -1,3 +1,6 @@
+import ./approximate_diff { approximate_runs }
+import ./runs { Run }
+
 // The built lines are all from one block.
 fn changes_in_block(built: Str, edited: Str) -> Changes {
   size = built.count("\n")

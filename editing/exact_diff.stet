@@ -3,9 +3,7 @@
 // A diff is a path through a table that has a row for each old line and a column for each new one.
 // The search works back from the end, and only keeps the cells that are on a shortest path.
 import ./distances { Distances, measure }
-
-// Some built lines, and the edited ones that took their place. Positions count from 0.
-pub data Run { old_start: Int, old_size: Int = 0, new_start: Int, new_size: Int = 0 }
+import ./runs { Run }
 
 // The choice has to be exact for 500 changed lines. Replacing one takes two edits.
 const max_edits = 1000
@@ -46,12 +44,13 @@ type Search {
   after: [Int],
   borders: [Bool],
   distances: Distances,
-  runs: Map<(Int, Int), Run> = Map(),  // The run to take at a cell, if not to keep the next line.
+  // The run to take at a cell, if not to keep the next line.
+  runs: Map<(Int, Int), Run> = Map(),
 }
 
 // Returns none if there are too many changes or ties to search. borders[n] says whether there's one
 // below the first n old lines.
-pub fn best_runs(before: [Str], after: [Str], borders: [Bool]) -> List<Run>? {
+pub fn exact_runs(before: [Str], after: [Str], borders: [Bool]) -> List<Run>? {
   require borders.size == before.size + 1
 
   // Lines are compared many times, and numbers are quicker to compare.
