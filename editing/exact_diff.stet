@@ -12,8 +12,10 @@ const max_edits = 1000
 // enough for 10,000 tied lines, or for 100,000 with 100 of them replaced.
 const max_extra_cells = 11_000_000
 
-// A shortest diff pays each of these at most max_edits times, so each outweighs all those above it.
-// Of equally short diffs, the one with the most paired lines has the fewest left over.
+// A cost holds four counts, as the digits of a number in base max_edits + 1, so that one comparison
+// ranks two routes by the whole rule. No digit carries, since a shortest diff pays each of these at
+// most max_edits times. Of equally short diffs, the one with the most paired lines has the fewest
+// left over.
 const off_border_cost = 1
 const leftover_cost = off_border_cost * (max_edits + 1)
 const crossing_cost = leftover_cost * (max_edits + 1)
@@ -73,28 +75,25 @@ pub fn exact_runs(before: [Str], after: [Str], borders: [Bool]) -> List<Run>? {
   search.chosen_runs()
 }
 
+// Makes `row` the cells for an old line that are on a shortest path, given those for the next line.
 fn Search.fill(edit self, edit row: Row, old_at: Int, below: Row) {
   row.cells.clear()
-  row.last_column = below.last_column
 
-  var size = 0
+  // A path never goes left, so none leads to the row below from past its last column.
   for new_at in reverse 0..=below.last_column {
     cell = @cell_at(old_at, new_at, row, below)
-    edits_left = cell.between_runs.cost / edit_cost
-    if @distances.is_within(old_at, new_at, @distances.total() - edits_left) {
+    if @is_on_shortest_path(old_at, new_at, cell) {
       @record_run(old_at, new_at, cell.between_runs)
-      row.cells.push(cell)
-      size = row.cells.size
-    } else if new_at <= below.last_column - below.cells.size {
-      break  // No path leads from this cell, or any before it, to the row below.
-    } else if row.cells.is_empty() {
-      row.last_column -= 1
-    } else {
-      row.cells.push(no_cell)
+      row.add(new_at, cell)
+    } else if new_at < below.first_column() {
+      break  // From further left, a path could only reach the row below through this cell.
     }
   }
+}
 
-  row.cells.truncate(size)
+// Whether the cell can be reached from the top of the file, in the edits that its route leaves.
+fn Search.is_on_shortest_path(self, old_at: Int, new_at: Int, cell: Cell) -> Bool {
+  @distances.is_within(old_at, new_at, @distances.total() - cell.between_runs.edits())
 }
 
 fn Search.cell_at(self, old_at: Int, new_at: Int, row: Row, below: Row) -> Cell {
@@ -159,6 +158,18 @@ fn Search.is_match(self, old_at: Int, new_at: Int) -> Bool {
 }
 
 fn Row.cell(self, column: Int) -> read Cell { @cells.get(@last_column - column) else no_cell }
+
+fn Row.first_column(self) -> Int { @last_column + 1 - @cells.size }
+
+// Adds a cell to the left of the others. Any columns between them have no route.
+fn Row.add(edit self, column: Int, cell: Cell) {
+  if @cells.is_empty() { @last_column = column }
+  @cells.grow_to(@last_column - column, no_cell)
+  @cells.push(cell)
+}
+
+// Returns how many lines the route adds or removes, which is its cost's leading digit.
+fn Route.edits(self) -> Int { @cost / edit_cost }
 
 fn Route.plus(self, cost: Int) -> Route { Route { ..self, cost: @cost + cost } }
 
