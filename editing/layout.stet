@@ -6,11 +6,11 @@ import ../syntax/document { Place }
 import ../syntax/roots { path_in }
 
 // A line of a chunk that puts something out. An insertion names its chunk by number.
-pub data Part { place: Place, insertion: Insertion? }
+pub data LayoutLine { place: Place, insertion: Insertion? }
 pub data Insertion { indent: Text, target: Size }
 
 pub data Layout {
-  parts: List<Part> = [],
+  lines: List<LayoutLine> = [],
   copies: Int = 0,  // A root's own file is one. The count stops at 2, since it could be enormous.
   host: Size? = none,  // This is a root whose file inserts the chunk.
 }
@@ -18,13 +18,13 @@ pub data Layout {
 pub fn Layout.is_shared(self) -> Bool { @copies > 1 }
 
 // No edit can land in an inserted copy of a chunk that's empty, or that's shared and only another
-// name for its target. So no part inserts one. Otherwise, as in the linker, the time could be far
+// name for its target. So no line inserts one. Otherwise, as in the linker, the time could be far
 // out of proportion to the files' size.
-pub fn Layout.is_skipped(self) -> Bool { @parts.is_empty() or @stand_in() is not none }
+pub fn Layout.is_skipped(self) -> Bool { @lines.is_empty() or @stand_in() is not none }
 
 fn Layout.stand_in(self) -> Size? {
-  [part] = @parts else return none
-  insertion = try part.insertion
+  [line] = @lines else return none
+  insertion = try line.insertion
   if @is_shared() and insertion.indent.is_empty() { insertion.target } else { none }
 }
 
@@ -34,14 +34,14 @@ pub fn layouts_of(outline: Outline) -> List<Layout> {
   for number in outline.innermost_first {
     for line in outline.chunks.value_at(number).lines {
       :reference(indent, _) = line.content else {
-        layouts[number].parts.push(Part { place: line.place, insertion: none })
+        layouts[number].lines.push(LayoutLine { place: line.place, insertion: none })
         continue
       }
 
       target = target_of(outline.chunks, line) else continue
-      if layouts[target].parts.is_empty() { continue }
+      if layouts[target].lines.is_empty() { continue }
       insertion = Insertion { indent, target: layouts[target].stand_in() else target }
-      layouts[number].parts.push(Part { place: line.place, insertion })
+      layouts[number].lines.push(LayoutLine { place: line.place, insertion })
     }
   }
 

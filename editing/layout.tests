@@ -16,14 +16,15 @@ test "an unused chunk makes no copy" {
   expect shared(["<<file: f>>=\n<<a>>", "<<spare>>=\n<<a>>", "<<a>>=\nx"]) == [false, false, false]
 }
 
-test "a reference that puts nothing out isn't a part" {
+test "a reference that puts nothing out isn't laid out" {
   layouts = layouts_for(["<<file: f>>=\n<<a>>\nx\n<<undefined>>", "<<a>>=\n<<b>>", "<<b>>="])
-  expect layouts[0].parts == [Part { place: Place { document: "a.md", line: 4 }, insertion: none }]
+  expect layouts[0].lines
+    == [LayoutLine { place: Place { document: "a.md", line: 4 }, insertion: none }]
 }
 
 test "a chunk that's only another name is passed over, but only if it's shared" {
   (references, target) = each((" <<a>>", 1), (" <<a>>\n <<a>>", 3))
   layouts =
     layouts_for(["<<file: f>>=\n{references}", "<<a>>=\n<<b>>", "<<b>>=\n<<c>>", "<<c>>=\nx"])
-  expect layouts[0].parts[0].insertion == Insertion { indent: " ", target }
+  expect layouts[0].lines[0].insertion == Insertion { indent: " ", target }
 }

@@ -1,4 +1,5 @@
-// Decides where in the documents each change to a built file lands.
+// Decides where in the documents each change to a built file lands. A Change is what happened to a
+// line of a built file, and an Edit is what has to be done to a line of a document.
 import ../assembly/chunk { Chunk }
 import ../assembly/outline { Outline }
 import ../syntax/document { Place }
@@ -46,7 +47,7 @@ pub fn place_changes(outline: Outline, changes: Map<Text, Changes>) -> Edits fai
 
   var edits = Edits()
   for _, first in walk.first_copies {
-    for place, change in first.edits { edits[place] = change }
+    for place, line_edit in first.edits { edits[place] = line_edit }
   }
 
   edits
@@ -59,13 +60,13 @@ fn Walk.walk_file(edit self, root: Size, changes: Changes) {
   var number = 0
   while not @stack.is_empty() {
     edit frame = @stack[@stack.size - 1]
-    part = @layouts[frame.chunk_copy.chunk].parts.get(frame.next) else {
+    source = @layouts[frame.chunk_copy.chunk].lines.get(frame.next) else {
       @end_copy()
       continue
     }
 
     frame.next += 1
-    if part.insertion is some(insertion) {
+    if source.insertion is some(insertion) {
       @begin_copy(insertion.target, root, insertion.indent)
       continue
     }
@@ -73,10 +74,10 @@ fn Walk.walk_file(edit self, root: Size, changes: Changes) {
     number += 1
     change = changes.get(number) else continue
     if change.fate is not :kept {
-      frame.chunk_copy.edits[part.place] = Edit { is_removed: true }
+      frame.chunk_copy.edits[source.place] = Edit { is_removed: true }
     }
 
-    if change.fate is :replaced(line) { @write(part.place, [line]) }
+    if change.fate is :replaced(line) { @write(source.place, [line]) }
     if not change.added.is_empty() { @add_below(change.added) }
   }
 }
@@ -92,9 +93,9 @@ fn Walk.add_below(edit self, lines: [NewLine]) {
   loop {
     frame = @stack[@stack.size - 1]
     layout = @layouts[frame.chunk_copy.chunk]
-    ends_insertion = @stack.size > 1 and frame.next == layout.parts.size
+    ends_insertion = @stack.size > 1 and frame.next == layout.lines.size
     if not (ends_insertion and (layout.is_shared() or common_indent_size < @indent.size)) {
-      @write(layout.parts[frame.next - 1].place, lines)
+      @write(layout.lines[frame.next - 1].place, lines)
       return
     }
 
@@ -154,9 +155,9 @@ fn contents_after(chunk: Chunk, edits: Edits) -> List<Content> {
   unedited = Edit {}
   var contents = (edits.get(chunk.place) else unedited).added.map(code => Content.code(code))
   for line in chunk.lines {
-    change = edits.get(line.place) else unedited
-    if not change.is_removed { contents.push(line.content) }
-    for code in change.added { contents.push(:code(code)) }
+    line_edit = edits.get(line.place) else unedited
+    if not line_edit.is_removed { contents.push(line.content) }
+    for code in line_edit.added { contents.push(:code(code)) }
   }
 
   contents

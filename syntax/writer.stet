@@ -48,9 +48,9 @@ fn rewrite_block(edit texts: List<Text>, lines: [Str], piece: Piece, edits: Edit
 
   var fence_size = 0
   for at in header..closing {
-    change = edits.get(Place { document: piece.place.document, line: at + 1 }) else continue
-    if change.is_removed { texts[at].clear() }
-    for code in change.added {
+    line_edit = edits.get(Place { document: piece.place.document, line: at + 1 }) else continue
+    if line_edit.is_removed { texts[at].clear() }
+    for code in line_edit.added {
       line = fence.with_margin(escaped(code))
       fence_size = max(fence_size, fence.size_to_hold(line))
       texts[at].add(line + ending)

@@ -1,11 +1,11 @@
 import ./reader { read_entries }
 
-fn after_edit(text: Str, line: Int, change: Edit) -> Text {
+fn after_edit(text: Str, line: Int, line_edit: Edit) -> Text {
   document = Document { name: "a.md", text }
   pieces =
     read_entries(document).filter_map(entry => if entry is :piece(piece) { piece } else { none })
 
-  edits = Edits.of_pairs([(Place { document: "a.md", line }, change)])
+  edits = Edits.of_pairs([(Place { document: "a.md", line }, line_edit)])
   rewritten(document, pieces, edits).text
 }
 

@@ -129,13 +129,13 @@ fn Model.compare_copies(edit self) -> List<Edit> {
 // Returns the lines that a copy's edits leave its chunk with, and whether each is a reference.
 fn Model.lines_after(self, instance: Instance) -> List<(Text, Bool)> {
   own = lines_of(@blocks, instance.name)
-  at_top = instance.edits.filter(change => not own.any(line => line.place == change.place))
-  var lines = at_top.filter_map(change => (copy try change.code, false))
+  at_top = instance.edits.filter(line_edit => not own.any(line => line.place == line_edit.place))
+  var lines = at_top.filter_map(line_edit => (copy try line_edit.code, false))
   for line in own {
-    here = instance.edits.filter(change => change.place == line.place)
-    is_kept = here.all(change => change.code is not none)
+    here = instance.edits.filter(line_edit => line_edit.place == line.place)
+    is_kept = here.all(line_edit => line_edit.code is not none)
     if is_kept { lines.push((line.indent + line.text, line.is_reference)) }
-    lines.append(here.filter_map(change => (copy try change.code, false)))
+    lines.append(here.filter_map(line_edit => (copy try line_edit.code, false)))
   }
 
   lines
@@ -148,13 +148,14 @@ fn revised(document: Document, blocks: [Block], edits: [Edit]) -> Document {
     opening = block.header.line - 2
     margin = if texts[opening].starts_with(" ") { "  " } else { "" }
     var fence: Text = texts[opening].trim().trim_suffix("c")
-    for change in edits {
-      if change.place != block.header and not block.lines.any(line => line.place == change.place) {
+    for line_edit in edits {
+      if line_edit.place != block.header
+          and not block.lines.any(line => line.place == line_edit.place) {
         continue
       }
 
-      code = change.code else {
-        texts[change.place.line - 1].clear()
+      code = line_edit.code else {
+        texts[line_edit.place.line - 1].clear()
         continue
       }
 
@@ -166,7 +167,9 @@ fn revised(document: Document, blocks: [Block], edits: [Edit]) -> Document {
 
       while column <= margin.size + 3 and bare.starts_with(fence) { fence += copy fence[..1] }
       written = if bare is "<<a>>" | "@<<b>>+=" { code.replace("<<", "@<<") } else { code }
-      texts[change.place.line - 1].add(if code.is_empty() { "\n" } else { "{margin}{written}\n" })
+      texts[line_edit.place.line - 1].add(
+        if code.is_empty() { "\n" } else { "{margin}{written}\n" }
+      )
     }
 
     texts[opening] = "{margin}{fence}c\n"
@@ -247,8 +250,8 @@ fn check_edits(edit rng: random.Rng, sample: Sample, step: Int) -> Outcome {
   documents = sample.documents.map(document => revised(document, model.blocks, edits))
   expect result.documents == documents.filter(document => not sample.documents.has(document))
 
-  first = model.blocks.first_where(block => edits.any(change => {
-    change.place == block.header or block.lines.any(line => line.place == change.place)
+  first = model.blocks.first_where(block => edits.any(line_edit => {
+    line_edit.place == block.header or block.lines.any(line => line.place == line_edit.place)
   }))
 
   expect result.step
