@@ -1,75 +1,76 @@
-// Two roots clash if some disk can't hold both of their files.
+// Two paths clash if some disk can't hold both of their files.
 import sorted { SortedMap, lt }
-import ../syntax/document { InvalidDocument, Place }
+import ../syntax/document { InvalidDocument, Reason }
 import ../syntax/reader { Piece }
 import ../syntax/roots { dots_and_spaces, path_in }
 
-// Each root's name, by its path's key. Sorting the keys saves listing each path's folders, whose
-// total size would grow with the square of its depth.
-type Roots = SortedMap<List<u8>, Text>
+// The keys of some paths, in order. Sorting them saves listing each path's folders, whose total
+// size would grow with the square of its depth. It's a map because a SortedSet has no claims.
+type Keys = SortedMap<List<u8>, ()>
 
-// Paths of which no two clash.
-pub type Paths { by_key: Roots, pub readonly added: ProofOnly<List<Text>> = proof_only([]) }
-  claim are_apart(@by_key)
+// Paths of which no two clash, in the order that they were added.
+pub type Paths { keys: Keys, pub readonly added: List<Text> = [] }
+  claim are_apart(@keys)
   claim every path in @added {
-    any entry in @by_key.entries() { entry.key == key_for(path.bytes) }
+    any entry in @keys.entries() { entry.key == key_for(path.bytes) }
   }
-  claim every entry in @by_key.entries() {
+  claim every entry in @keys.entries() {
     any path in @added { entry.key == key_for(path.bytes) }
   }
 
 pub fn Paths.new() -> Paths {
   claim result.added.size == 0
 
-  Paths { by_key: Roots.new() }
+  Paths { keys: Keys.new() }
 }
 
-// Adds a path, or returns false if it clashes with one that's there, as it would with itself.
-pub fn Paths.add(edit self, path: Str) -> Bool {
-  claim result == every other in old @added { not paths_clash(other.bytes, path.bytes) }
-  claim @added == if result { old @added + [path] } else { old @added }
+// Adds a path, unless it clashes with one that's there, as it would with itself. It then returns
+// the position of the first such.
+pub fn Paths.add(edit self, path: Str) -> Int? {
+  claim result == (old @added).find_where(other => paths_clash(other.bytes, path.bytes))
+  claim @added == if result is none { old @added + [path] } else { old @added }
 
   key = key_of(path)
-  if has_overlap(@by_key, key) { return false }
-  _ = @by_key.put(key, path)
-  @added = proof_only(@added + [path])
-  true
-}
+  if has_overlap(@keys, key) {
+    return @added.find_where(other => overlap(key_of(other), key))
+  }
 
-pub fn is_clash(a: Str, b: Str) -> Bool {
-  claim result == paths_clash(a.bytes, b.bytes)
-
-  overlap(key_of(a), key_of(b))
+  _ = @keys.put(key, ())
+  @added.push(path)
+  none
 }
 
 // Refuses the first root that clashes with an earlier one.
 pub fn check_roots(pieces: [Piece]) fails InvalidDocument {
   claim succeeds == has_no_clash(pieces)
 
-  var roots = Roots.new()
+  // Each root's first piece is listed by its name, in the same order as its path.
+  var paths = Paths(), first_pieces = Map<Str, Int>()
   for at, piece in pieces {
-    invariant are_apart(roots)
-    invariant has_all_roots(roots, pieces[..at]) and has_only_roots(roots, pieces[..at])
+    invariant has_no_clash(pieces[..at])
+    invariant every name, _ in first_pieces {
+      any earlier in pieces[..at] { earlier.name == name }
+    }
+
+    invariant every earlier in pieces[..at] {
+      if path_in(earlier.name) is some(other) {
+        first_pieces.has(earlier.name) and paths.added.has(other)
+      }
+    }
+
+    invariant every other in paths.added {
+      any earlier in pieces[..at] { path_in(earlier.name) == other }
+    }
 
     path = path_in(piece.name) else continue
-    key = key_of(path)
-    if roots.get(key) == piece.name { continue }
-    if has_overlap(roots, key) { refuse_clash(pieces[..at], path, piece.place) }
-    _ = roots.put(key, piece.name)
-  }
-}
-
-// Names the first of the earlier roots that the path clashes with.
-fn refuse_clash(earlier: [Piece], path: Str, place: Place) fails InvalidDocument {
-  claim fails == any piece in earlier {
-    path_in(piece.name) is some(other) and are_nested(key_for(other.bytes), key_for(path.bytes))
-  }
-
-  key = key_of(path)
-  for piece in earlier {
-    if path_in(piece.name) is some(other) and overlap(key_of(other), key) {
-      fail InvalidDocument { place, reason: :clashing_roots(path, other, piece.place) }
+    if first_pieces.has(piece.name) { continue }
+    if paths.add(path) is some(root) {
+      first = pieces[first_pieces.value_at(root)]
+      reason: Reason = :clashing_roots(path, paths.added[root], first.place)
+      fail InvalidDocument { place: piece.place, reason }
     }
+
+    first_pieces[piece.name] = at
   }
 }
 
@@ -88,32 +89,32 @@ fn key_of(path: Str) -> List<u8> {
 
 fn overlap(a: [u8], b: [u8]) -> Bool { a.starts_with(b) or b.starts_with(a) }
 
-// The roots' keys don't overlap each other, so if any overlaps this one, a neighbor of it does.
-fn has_overlap(roots: Roots, key: List<u8>) -> Bool {
-  proved require are_apart(roots)
+// The keys don't overlap each other, so if any overlaps this one, a neighbor of it does.
+fn has_overlap(keys: Keys, key: List<u8>) -> Bool {
+  proved require are_apart(keys)
 
-  claim result == any entry in roots.entries() { are_nested(entry.key, key) }
+  claim result == any entry in keys.entries() { are_nested(entry.key, key) }
 
-  before = roots.iter().less_than(key).descending().first()
-  after = roots.iter().at_least(key).first()
+  before = keys.iter().less_than(key).descending().first()
+  after = keys.iter().at_least(key).first()
 
   // No key sorts between this one and either neighbor.
-  prove every entry in roots.entries() {
+  prove every entry in keys.entries() {
     if lt(entry.key, key) {
       before is some(last)
         and not lt(last.key, entry.key)
         and lt(last.key, key)
-        and roots.entries().has(last)
+        and keys.entries().has(last)
     }
   }
 
-  prove every entry in roots.entries() {
+  prove every entry in keys.entries() {
     if not lt(entry.key, key) {
       after is some(next) and not lt(entry.key, next.key) and not lt(next.key, key)
     }
   }
 
-  prove every entry in roots.entries() {
+  prove every entry in keys.entries() {
     if are_nested(entry.key, key) {
       (before is some(last) and last.key.is_prefix_of(key))
         or (after is some(next) and key.is_prefix_of(next.key))
@@ -160,27 +161,9 @@ spec fn joined(parts: [List<u8>]) -> [u8] { parts.flat_map(part => on_disk(part)
 
 spec fn are_nested(a: [u8], b: [u8]) -> Bool { a.is_prefix_of(b) or b.is_prefix_of(a) }
 
-spec fn are_apart(roots: Roots) -> Bool {
-  roots.is_valid() and every a in roots.entries() {
-    every b in roots.entries() { a.key == b.key or not are_nested(a.key, b.key) }
-  }
-}
-
-spec fn has_all_roots(roots: Roots, pieces: [Piece]) -> Bool {
-  every piece in pieces {
-    if path_in(piece.name) is some(path) {
-      any entry in roots.entries() {
-        entry.key == key_for(path.bytes) and entry.value == piece.name
-      }
-    }
-  }
-}
-
-spec fn has_only_roots(roots: Roots, pieces: [Piece]) -> Bool {
-  every entry in roots.entries() {
-    any piece in pieces {
-      path_in(piece.name) is some(path) and entry.key == key_for(path.bytes)
-    }
+spec fn are_apart(keys: Keys) -> Bool {
+  keys.is_valid() and every a in keys.entries() {
+    every b in keys.entries() { a.key == b.key or not are_nested(a.key, b.key) }
   }
 }
 

@@ -3,7 +3,7 @@ import ../syntax/roots { FilePath }
 import ../tangle {
   Book, Circle, FailedStep, File, IfUndefined, StepFault, TooLarge, Undefined, UnknownStep,
 }
-import ./clashes { Paths, is_clash }
+import ./clashes { Paths }
 import ./laws {
   Contents, are_folders, builds, can_coexist, contents_of, folder_of, is_fault, is_first_failure,
   is_path_fault,
@@ -96,8 +96,8 @@ fn Folders.add(edit self, step: Text, take built: List<File>) fails StepFault {
     path = FilePath.of(joined) else fail :unsafe_path(joined)
 
     // One version's files never clash, but those of the steps "a" and "A" would.
-    if not @paths.add(path) {
-      earlier = @files.first_where(each => is_clash(each.path, path)) else panic("one clashes")
+    if @paths.add(path) is some(at) {
+      earlier = @files[at]
       prove before.any(each => each.path == earlier.path)
         or folder[..count].any(each => each.path == earlier.path.bytes)
       fail :clashing_paths(path, earlier.path)
