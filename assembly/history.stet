@@ -14,6 +14,7 @@ pub type History {
   claim every entry in @entries {
     if entry is :step(name, _) { @steps.has(name) }
   }
+  // `steps` agrees with the markers on where each step ends, so pieces_through can go by it alone.
   claim every at in 0..@steps.size { ends_as_marked(@steps, at, @entries) }
 
 // A step lasts until the next one begins, even in another document.
@@ -63,13 +64,10 @@ pub fn read_history(documents: [Document]) -> History fails InvalidDocument {
 fn History.add_piece(edit self, take piece: Piece) {
   proved require piece.name.size <= 1000
 
+  // These and begin_step's only say what's recorded, so that read_history can show that nothing is
+  // skipped. History's own claims see to it that the steps end in the right places.
   claim @pieces == old @pieces + [old piece] and identical(@steps, old @steps)
   claim @entries == old @entries + [Entry.piece(old piece)]
-
-  // A piece never gets into a step that has ended.
-  claim every step: Text {
-    if @has_ended(step) { @pieces_through(step) == (old self).pieces_through(step) }
-  }
 
   @entries = proof_only(@entries + [Entry.piece(piece)])
   @pieces.push(piece)
@@ -77,15 +75,7 @@ fn History.add_piece(edit self, take piece: Piece) {
 
 fn History.begin_step(edit self, name: Str, place: Place) {
   claim @pieces == old @pieces and fails == (old @steps).has(name)
-  claim if succeeds { @steps.has(name) and not @has_ended(name) }
   claim if succeeds { @entries == old @entries + [Entry.step(name, place)] }
-
-  // Every earlier step has then ended, and keeps just the pieces that it had.
-  claim if succeeds {
-    every step, _ in old @steps {
-      @has_ended(step) and @pieces_through(step) == (old self).pieces_through(step)
-    }
-  }
 
   if @steps.get(name) is some(first) {
     fail InvalidDocument { place, reason: :duplicate_step(name, first.place) }
@@ -100,8 +90,9 @@ pub fn History.pieces_through(self, step: Str) -> [Piece]? {
   from self
 
   claim (result is not none) == @steps.has(step)
-  claim if result is some(pieces) and not @has_ended(step) { pieces == @pieces }
   claim (result is none) == (marker_of(@entries, step) is none)
+
+  // This is the rule for when a step ends, in terms of the markers that were read.
   claim if result is some(pieces) { pieces == pieces_in_step(@entries, step) }
 
   next = 1 + try @steps.position(step)
@@ -224,6 +215,8 @@ spec fn marker_after(entries: [Entry], step: Str) -> Int? {
   start + try entries[start..].find_where(entry => entry is :step(_, _))
 }
 
+// Whether the step after this one begins with the piece that follows the next marker, or else
+// there's neither such a step nor such a marker.
 spec fn ends_as_marked(steps: Map<Text, Step>, at: Int, entries: [Entry]) -> Bool {
   require 0 <= at < steps.size
 
@@ -233,10 +226,6 @@ spec fn ends_as_marked(steps: Map<Text, Step>, at: Int, entries: [Entry]) -> Boo
       at + 1 < steps.size and steps.value_at(at + 1).first_piece == pieces_in(entries[..end]).size
     none => at + 1 == steps.size
   }
-}
-
-spec fn History.has_ended(self, step: Str) -> Bool {
-  @steps.position(step) is some(at) and at + 1 < @steps.size
 }
 
 pub spec fn lines_at(pieces: [Piece], positions: [Int]) -> [Line] {
