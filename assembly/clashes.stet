@@ -98,7 +98,7 @@ fn has_overlap(keys: Keys, key: List<u8>) -> Bool {
   before = keys.iter().less_than(key).descending().first()
   after = keys.iter().at_least(key).first()
 
-  // No key sorts between this one and either neighbor.
+  // No key sorts between this one and the neighbor before it.
   prove every entry in keys.entries() {
     if lt(entry.key, key) {
       before is some(last)
@@ -108,12 +108,14 @@ fn has_overlap(keys: Keys, key: List<u8>) -> Bool {
     }
   }
 
+  // Nor does one sort between it and the neighbor after it.
   prove every entry in keys.entries() {
     if not lt(entry.key, key) {
       after is some(next) and not lt(entry.key, next.key) and not lt(next.key, key)
     }
   }
 
+  // The keys that begin alike sort together, so any overlap reaches a neighbor.
   prove every entry in keys.entries() {
     if are_nested(entry.key, key) {
       (before is some(last) and last.key.is_prefix_of(key))
