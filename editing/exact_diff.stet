@@ -77,18 +77,23 @@ pub fn exact_runs(before: [Str], after: [Str], borders: [Bool]) -> List<Run>? {
 
 // Makes `row` the cells for an old line that are on a shortest path, given those for the next line.
 fn Search.fill(edit self, edit row: Row, old_at: Int, below: Row) {
-  row.cells.clear()
-
   // A path never goes left, so none leads to the row below from past its last column.
+  row.cells.clear()
+  row.last_column = below.last_column
+
   for new_at in reverse 0..=below.last_column {
     cell = @cell_at(old_at, new_at, row, below)
     if @is_on_shortest_path(old_at, new_at, cell) {
       @record_run(old_at, new_at, cell.between_runs)
-      row.add(new_at, cell)
+      row.cells.push(cell)
     } else if new_at < below.first_column() {
       break  // From further left, a path could only reach the row below through this cell.
+    } else {
+      row.skip_column()  // One further left may still lead straight to the row below.
     }
   }
+
+  row.trim()
 }
 
 // Whether the cell can be reached from the top of the file, in the edits that its route leaves.
@@ -161,11 +166,14 @@ fn Row.cell(self, column: Int) -> read Cell { @cells.get(@last_column - column) 
 
 fn Row.first_column(self) -> Int { @last_column + 1 - @cells.size }
 
-// Adds a cell to the left of the others. Any columns between them have no route.
-fn Row.add(edit self, column: Int, cell: Cell) {
-  if @cells.is_empty() { @last_column = column }
-  @cells.grow_to(@last_column - column, no_cell)
-  @cells.push(cell)
+// Until the row has a cell, it just begins further left. After that, it has a gap.
+fn Row.skip_column(edit self) {
+  if @cells.is_empty() { @last_column -= 1 } else { @cells.push(no_cell) }
+}
+
+// Drops a gap that has no cell to its left.
+fn Row.trim(edit self) {
+  while @cells.last()?.between_runs == no_route { _ = @cells.pop() }
 }
 
 // Returns how many lines the route adds or removes, which is its cost's leading digit.
